@@ -1,0 +1,49 @@
+// How a plant is joined together, with nothing about how it looks.
+
+// A node is known by its place in the plant's list.
+pub type NodeId = Size
+
+// A node is bare, or has one leaf or a pair.
+pub type LeafCount = Int where 0 <= it <= 2
+
+// `below` is the node that this one grows from, or none if it grows from the soil.
+pub data Node { below: NodeId?, leaves: LeafCount }
+
+pub type Plant { pub readonly nodes: List<Node> }
+  // A node only grows from an older one, so every stem leads down to the soil.
+  claim every id in 0..@nodes.size {
+    if @nodes[id].below is some(below) { below < id }
+  }
+
+pub fn Plant.new() -> Plant { Plant { nodes: [] } }
+
+pub fn Plant.sprout(edit self, below: NodeId?, leaves: LeafCount) -> NodeId {
+  require if below is some(id) { id < @nodes.size }
+
+  @nodes.push(Node { below, leaves })
+  @nodes.size - 1
+}
+
+pub fn Plant.ids(self) -> List<NodeId> { List.filled_by(@nodes.size, id => id) }
+
+pub fn Plant.leaves_on(self, ids: [NodeId]) -> Int { ids.sum(id => @nodes[id].leaves) }
+
+pub fn Plant.leaf_count(self) -> Int { @nodes.sum(node => node.leaves) }
+
+// The number of nodes on the way from the soil to this one, including itself.
+pub fn Plant.height(self, id: NodeId) -> Int {
+  require id < @nodes.size
+  claim 1 <= result <= id + 1
+
+  below = @nodes[id].below else return 1
+  @height(below) + 1
+}
+
+// Whether the way from `id` down to the soil goes through `base`. A node carries itself.
+pub fn Plant.carries(self, base: NodeId, id: NodeId) -> Bool {
+  require id < @nodes.size
+
+  if id == base { return true }
+  below = @nodes[id].below else return false
+  @carries(base, below)
+}
