@@ -24,15 +24,40 @@ pub fn Plant.sprout(edit self, below: NodeId?, leaves: LeafCount) -> NodeId {
   @nodes.size - 1
 }
 
-pub fn Plant.ids(self) -> List<NodeId> { List.filled_by(@nodes.size, id => id) }
+pub fn Plant.ids(self) -> List<NodeId> {
+  claim result == range_list(0, @nodes.size)
+  claim leaves_among(self, result) == @nodes.sum(node => node.leaves)
 
-pub fn Plant.leaves_on(self, ids: [NodeId]) -> Int { ids.sum(id => @nodes[id].leaves) }
+  var ids = List<NodeId>()
+  for id in 0..@nodes.size {
+    invariant ids == range_list(0, id)
+    invariant leaves_among(self, ids) == @nodes[..id].sum(node => node.leaves)
+
+    ids.push(id)
+  }
+
+  ids
+}
+
+// Claims count leaves with this, since it can't panic.
+pub spec fn leaves_among(plant: Plant, ids: [NodeId]) -> Int {
+  ids.sum(id => if id < plant.nodes.size { plant.nodes[id].leaves } else { 0 })
+}
+
+pub fn Plant.leaves_on(self, ids: [NodeId]) -> Int {
+  require ids.all(id => id < @nodes.size)
+  claim result == leaves_among(self, ids)
+
+  ids.sum(id => @nodes[id].leaves)
+}
 
 pub fn Plant.leaf_count(self) -> Int { @nodes.sum(node => node.leaves) }
 
 // The number of nodes on the way from the soil to this one, including itself.
 pub fn Plant.height(self, id: NodeId) -> Int {
   require id < @nodes.size
+  decreases id
+  claim terminates
   claim 1 <= result <= id + 1
 
   below = @nodes[id].below else return 1
@@ -42,6 +67,8 @@ pub fn Plant.height(self, id: NodeId) -> Int {
 // Whether the way from `id` down to the soil goes through `base`. A node carries itself.
 pub fn Plant.carries(self, base: NodeId, id: NodeId) -> Bool {
   require id < @nodes.size
+  decreases id
+  claim terminates
 
   if id == base { return true }
   below = @nodes[id].below else return false

@@ -1,0 +1,150 @@
+// What a plant comes apart into. A cut is known by the node just above it.
+import ./plant { NodeId, Plant, leaves_among }
+
+pub data Piece { cut: NodeId, nodes: List<NodeId> }
+
+// The pieces are in the order in which they're cut off, and `parent` is what stays in the pot.
+pub data Division { pieces: List<Piece>, parent: List<NodeId> }
+
+// Cuts that miss the plant are left out, and one that's given twice is made once.
+fn tips_first(plant: Plant, cuts: [NodeId]) -> List<NodeId> {
+  claim every id in result { id < plant.nodes.size and cuts.has(id) }
+  claim every id in 0..plant.nodes.size {
+    result.count(it => it == id) == if cuts.has(id) { 1 } else { 0 }
+  }
+
+  claim every later in 0..result.size {
+    every earlier in 0..later { plant.height(result[earlier]) >= plant.height(result[later]) }
+  }
+
+  claim every later in 0..result.size {
+    every earlier in 0..later { not plant.carries(result[earlier], result[later]) }
+  }
+
+  order = plant.ids().filter(id => cuts.has(id)).sorted_by(id => -plant.height(id))
+  prove every base in order {
+    every id in order {
+      if plant.carries(base, id) { base == id or plant.height(base) < plant.height(id) }
+    }
+  } by {
+    carried_is_higher(plant, base, id)
+  }
+
+  order
+}
+
+// The first cut on the way from a node down to the soil.
+pub spec fn cut_below(plant: Plant, cuts: [NodeId], id: NodeId) -> NodeId? {
+  require id < plant.nodes.size
+  decreases id
+  claim if result is some(cut) { cut <= id and cuts.has(cut) and plant.carries(cut, id) }
+
+  if cuts.has(id) { return id }
+  cut_below(plant, cuts, try plant.nodes[id].below)
+}
+
+// Splits the nodes into those that a cut takes away, and those that it leaves.
+fn snip(plant: Plant, attached: [NodeId], cut: NodeId) -> (List<NodeId>, List<NodeId>) {
+  proved require every id in attached { id < plant.nodes.size }
+  claim leaves_among(plant, result.0) + leaves_among(plant, result.1)
+    == leaves_among(plant, attached)
+
+  taken = attached.filter(id => plant.carries(cut, id))
+  kept = attached.filter(id => not plant.carries(cut, id))
+  prove is_permutation(taken + kept, attached)
+  prove leaves_among(plant, taken + kept) == leaves_among(plant, attached)
+  (taken, kept)
+}
+
+// This works as the scissors do: each cut takes whatever is still attached above it.
+pub fn divide(plant: Plant, cuts: [NodeId]) -> Division {
+  // Every node is in exactly one place.
+  claim every id in 0..plant.nodes.size {
+    result.parent.count(it => it == id)
+        + result.pieces.sum(piece => piece.nodes.count(it => it == id))
+      == 1
+  }
+
+  // So the nodes and the leaves add up to the whole plant's.
+  claim result.parent.size + result.pieces.sum(piece => piece.nodes.size) == plant.nodes.size
+  claim leaves_among(plant, result.parent)
+      + result.pieces.sum(piece => leaves_among(plant, piece.nodes))
+    == plant.nodes.sum(node => node.leaves)
+
+  // Each cut gives one piece, which has the nodes from there up to the next cuts.
+  claim every id in 0..plant.nodes.size {
+    result.pieces.count(piece => piece.cut == id) == if cuts.has(id) { 1 } else { 0 }
+  }
+
+  claim every piece in result.pieces {
+    every id in piece.nodes { cut_below(plant, cuts, id) == piece.cut }
+  }
+
+  claim every id in result.parent { cut_below(plant, cuts, id) is none }
+
+  // The cuts go from the tips inward, and nobody is asked to cut a stem that has already come off.
+  claim every later in 0..result.pieces.size {
+    every earlier in 0..later {
+      plant.height(result.pieces[earlier].cut) >= plant.height(result.pieces[later].cut)
+        and not plant.carries(result.pieces[earlier].cut, result.pieces[later].cut)
+    }
+  }
+
+  var pieces = List<Piece>(), attached = plant.ids()
+  order = tips_first(plant, cuts)
+  for done, cut in order {
+    invariant pieces.map(piece => piece.cut) == order[..done]
+    invariant every id in attached { id < plant.nodes.size }
+    invariant every id in attached {
+      every made in 0..done { cut_below(plant, cuts, id) != order[made] }
+    }
+
+    invariant every piece in pieces {
+      every id in piece.nodes {
+        id < plant.nodes.size and cut_below(plant, cuts, id) == piece.cut
+      }
+    }
+
+    invariant every id in 0..plant.nodes.size {
+      attached.count(it => it == id) + pieces.sum(piece => piece.nodes.count(it => it == id)) == 1
+    }
+
+    invariant attached.size + pieces.sum(piece => piece.nodes.size) == plant.nodes.size
+    invariant leaves_among(plant, attached) + pieces.sum(piece => leaves_among(plant, piece.nodes))
+      == plant.nodes.sum(node => node.leaves)
+
+    prove every id in attached {
+      plant.carries(cut, id) == (cut_below(plant, cuts, id) == cut)
+    } by {
+      nearest_cut_is_highest(plant, cuts, cut, id)
+      if cut_below(plant, cuts, id) is some(nearest) { prove order.has(nearest) }
+    }
+
+    (taken, kept) = snip(plant, attached, cut)
+    pieces.push(Piece { cut, nodes: taken })
+    attached = kept
+  }
+
+  Division { pieces, parent: attached }
+}
+
+proof fn carried_is_higher(plant: Plant, base: NodeId, id: NodeId) {
+  require base < plant.nodes.size and id < plant.nodes.size
+  decreases id
+  claim if plant.carries(base, id) { base == id or plant.height(base) < plant.height(id) }
+
+  if plant.nodes[id].below is some(below) { carried_is_higher(plant, base, below) }
+}
+
+// Of the cuts between a node and the soil, the nearest is the highest, and so is made first.
+proof fn nearest_cut_is_highest(plant: Plant, cuts: [NodeId], cut: NodeId, id: NodeId) {
+  require cut < plant.nodes.size and id < plant.nodes.size and cuts.has(cut)
+  decreases id
+  claim if plant.carries(cut, id) {
+    cut_below(plant, cuts, id) is some(nearest)
+      and (nearest == cut or plant.height(nearest) > plant.height(cut))
+  }
+
+  carried_is_higher(plant, cut, id)
+  if plant.nodes[id].below is some(below) { nearest_cut_is_highest(plant, cuts, cut, below) }
+}
