@@ -1,0 +1,94 @@
+// The cutting guide, which has every figure that the page shows or prints.
+import ./division { divide }
+import ./plant { NodeId, Plant, leaves_among }
+import ./requirements { Requirements, Tally, Verdict }
+
+// One cut, and the piece that it takes off. Only a cutting has a pot.
+pub data Step {
+  key cut: NodeId,
+  number: Int,
+  nodes: List<NodeId>,
+  tally: Tally,
+  verdict: Verdict,
+  pot: Int?,
+}
+
+pub data Guide {
+  steps: List<Step>,
+  parent_nodes: List<NodeId>,
+  parent: Tally,
+  cuttings: Int,
+  pots: Int,
+  is_parent_short: Bool,
+}
+
+fn tally_of(plant: Plant, nodes: [NodeId]) -> Tally {
+  Tally { nodes: nodes.size, leaves: plant.leaves_on(nodes) }
+}
+
+pub fn Guide.new(plant: Plant, cuts: [NodeId], wanted: Requirements) -> Guide {
+  // The steps are the division's pieces, in its order, and are numbered from 1.
+  claim result.steps.size == divide(plant, cuts).pieces.size
+  claim every at in 0..result.steps.size {
+    result.steps[at].number == at + 1
+      and result.steps[at].cut == divide(plant, cuts).pieces[at].cut
+      and result.steps[at].nodes == divide(plant, cuts).pieces[at].nodes
+  }
+
+  claim result.parent_nodes == divide(plant, cuts).parent
+
+  // The figures are those of the nodes that each part really has.
+  claim every step in result.steps {
+    step.tally.nodes == step.nodes.size and step.tally.leaves == leaves_among(plant, step.nodes)
+  }
+
+  claim result.parent.nodes == result.parent_nodes.size
+  claim result.parent.leaves == leaves_among(plant, result.parent_nodes)
+
+  // A piece is a cutting just when it meets both requirements.
+  claim every step in result.steps {
+    (step.verdict == :cutting)
+      == (step.tally.nodes >= wanted.min_nodes and step.tally.leaves >= wanted.min_leaves)
+  }
+
+  claim result.cuttings == result.steps.count(step => step.verdict == :cutting)
+  claim (result.pots - 1) * wanted.per_pot < result.cuttings <= result.pots * wanted.per_pot
+
+  // Nobody is told to pot a piece with too few nodes, to throw a cutting away, or to use a pot
+  // that they weren't told to fetch.
+  claim every step in result.steps {
+    if step.pot is some(pot) {
+      step.nodes.size >= wanted.min_nodes and 1 <= pot <= result.pots
+    } else {
+      step.verdict != :cutting
+    }
+  }
+
+  claim result.is_parent_short == (result.parent.leaves < wanted.parent_leaves)
+
+  division = divide(plant, cuts)
+  var steps = List<Step>(), cuttings: Size = 0
+  for at, piece in division.pieces {
+    tally = tally_of(plant, piece.nodes)
+    verdict = wanted.judge(tally)
+    if verdict == :cutting { cuttings += 1 }
+
+    // Each pot is filled before the next is begun.
+    pot = if verdict == :cutting { some(wanted.pots_for(cuttings)) } else { none }
+    steps.push(Step { cut: piece.cut, number: at + 1, nodes: piece.nodes, tally, verdict, pot })
+  }
+
+  parent = tally_of(plant, division.parent)
+  Guide {
+    steps,
+    parent_nodes: division.parent,
+    parent,
+    cuttings,
+    pots: wanted.pots_for(cuttings),
+    is_parent_short: parent.leaves < wanted.parent_leaves,
+  }
+}
+
+pub fn Guide.step_at(self, cut: NodeId) -> Step? { @steps.first_where(step => step.cut == cut) }
+
+pub fn Guide.waste(self) -> Int { @steps.size - @cuttings }

@@ -1,0 +1,35 @@
+import ./samples { forked_plant }
+
+const wanted = Requirements { min_nodes: 2, min_leaves: 2, parent_leaves: 3, per_pot: 2 }
+
+test "each piece is counted and judged" {
+  guide = Guide(forked_plant(), [0, 2, 4, 5], wanted)
+  expect guide.steps.map(step => (step.number, step.cut, step.tally.nodes, step.tally.leaves))
+    == [(1, 4, 1, 2), (2, 2, 2, 3), (3, 5, 3, 3), (4, 0, 2, 1)]
+  expect guide.steps.map(step => step.verdict)
+    == [:too_few_nodes, :cutting, :cutting, :too_few_leaves]
+  expect (guide.cuttings, guide.waste(), guide.pots) == (2, 2, 1)
+  expect guide.parent == Tally { nodes: 1, leaves: 2 }
+}
+
+test "leaves don't make up for missing nodes" {
+  guide = Guide(forked_plant(), [2], Requirements { ..wanted, min_nodes: 4 })
+  expect guide.steps[0].tally == Tally { nodes: 3, leaves: 5 }
+  expect (guide.cuttings, guide.pots) == (0, 0)
+}
+
+test "pots are filled in order, and one that's part full still counts" {
+  guide = Guide(forked_plant(), [0, 2, 4, 5], Requirements { ..wanted, min_leaves: 0 })
+  expect guide.steps.map(step => step.pot) == [none, 1, 1, 2]
+  expect guide.pots == 2
+}
+
+test "the warning begins one leaf below what the parent has to keep" {
+  expect not Guide(forked_plant(), [2, 5], wanted).is_parent_short
+  expect Guide(forked_plant(), [1], wanted).is_parent_short
+}
+
+test "a plant that's too small gets the warning before any cut" {
+  expect Guide(forked_plant(), [], Requirements { ..wanted, parent_leaves: 12 }).is_parent_short
+  expect Guide(Plant(), [0], wanted).is_parent_short
+}
