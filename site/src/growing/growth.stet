@@ -59,7 +59,7 @@ fn buds_in_soil(habit: Habit, count: Int, edit rng: Rng) -> Deque<Bud> {
 fn buds_on(joint: Joint, id: NodeId, habit: Habit, edit rng: Rng) -> List<Bud> {
   (at, heading) = (joint.stem.end, joint.stem.end_heading())
   tip = Bud { below: id, at, heading, shoot: joint.shoot, place: joint.place + 1 }
-  if not rng.chance(habit.branching) { return [tip] }
+  if joint.place == 1 or not rng.chance(habit.branching) { return [tip] }
 
   turn = if rng.chance(0.5) { 58.0 } else { -58.0 }
   [tip, Bud { below: id, at, heading: heading + turn }]
@@ -85,8 +85,8 @@ fn find_room(joints: [Joint], bud: Bud, habit: Habit, edit rng: Rng) -> Curve? {
     end = bend.toward(heading + swerve, half)
     is_crowded = joints.any(joint => joint.stem.end.distance_to(end) < habit.internode * 0.82)
     is_by_pot = end.y > -20.0 and end.x.abs() < 160.0
-    is_on_table = end.y > 80.0
-    if bud.below is none or not (is_crowded or is_by_pot or is_on_table) {
+    is_too_far = end.y > 80.0 or end.x.abs() > 470.0 or end.y < -600.0
+    if bud.below is none or not (is_crowded or is_by_pot or is_too_far) {
       return Curve { start: bud.at, bend, end }
     }
   }
@@ -96,7 +96,7 @@ fn find_room(joints: [Joint], bud: Bud, habit: Habit, edit rng: Rng) -> Curve? {
 
 // A stock plant has dropped some of its leaves, mostly the old ones near the soil.
 fn leaves_kept(habit: Habit, height: Int, edit rng: Rng) -> LeafCount {
-  drop_chance = 0.6 / F64(1 + height * height)
+  drop_chance = 0.5 / F64(1 + 4 * height * height)
   if rng.chance(drop_chance) { return 0 }
   if habit.has_paired_leaves and not rng.chance(drop_chance) { 2 } else { 1 }
 }

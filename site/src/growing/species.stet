@@ -10,8 +10,8 @@ pub table Species | label: Str      | latin: Str {
 
 pub table Age | label: Str  | nodes: Int | extra_stems: Int {
   young       | "Young"     | 18         | 0
-  mature      | "Mature"    | 36         | 1
-  overgrown   | "Overgrown" | 60         | 2
+  mature      | "Mature"    | 32         | 1
+  overgrown   | "Overgrown" | 50         | 2
 }
 
 pub type Seed = Int where 0 <= it <= 9999
@@ -39,9 +39,9 @@ pub fn Species.habit(self) -> Habit {
   match self {
     :pothos => Habit {
       stems: 3,
-      fan: 52.0,
-      droop: 20.0,
-      branching: 0.3,
+      fan: 58.0,
+      droop: 24.0,
+      branching: 0.35,
       internode: 74.0,
       thickness: 9.0,
       has_paired_leaves: false,
@@ -50,10 +50,10 @@ pub fn Species.habit(self) -> Habit {
     }
     :coleus => Habit {
       stems: 2,
-      fan: 38.0,
+      fan: 44.0,
       droop: -5.0,
-      branching: 0.5,
-      internode: 92.0,
+      branching: 0.55,
+      internode: 86.0,
       thickness: 11.0,
       has_paired_leaves: true,
       stalk: 10.0,
@@ -63,8 +63,8 @@ pub fn Species.habit(self) -> Habit {
       stems: 3,
       fan: 62.0,
       droop: 12.0,
-      branching: 0.35,
-      internode: 64.0,
+      branching: 0.4,
+      internode: 68.0,
       thickness: 8.0,
       has_paired_leaves: false,
       stalk: 2.0,
@@ -74,7 +74,7 @@ pub fn Species.habit(self) -> Habit {
       stems: 1,
       fan: 26.0,
       droop: -4.0,
-      branching: 0.7,
+      branching: 0.75,
       internode: 70.0,
       thickness: 22.0,
       has_paired_leaves: true,

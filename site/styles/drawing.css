@@ -1,0 +1,30 @@
+/* The plant, wherever it's drawn. */
+
+.species-pothos { --blade: #3f9149; --edge: #22602f; --marking: #e3dc72; --stem: #7fa843 }
+.species-coleus { --blade: #9bc247; --edge: #587f27; --marking: #6f1d42; --flame: #ee5c8d; --stem: #8da556 }
+.species-zebrina { --blade: #69397f; --edge: #43215a; --marking: #bfd8ca; --stem: #9c6ba3 }
+.species-jade { --blade: #58a368; --edge: #a5503f; --marking: #9dd3a0; --stem: #8c8657 }
+
+.posed { transition: transform 0.7s cubic-bezier(0.3, 0, 0.2, 1) }
+
+.blade { fill: color-mix(in oklab, var(--blade), var(--tint, var(--blade)) 16%); stroke: var(--edge); stroke-width: 2; stroke-linejoin: round }
+.shade-1 { --tint: #10301c }
+.shade-2 { --tint: #f1f0a8 }
+.marking { fill: var(--marking) }
+.flame { fill: var(--flame) }
+.vein { fill: none; stroke: var(--edge); stroke-width: 2; stroke-linecap: round }
+.stalk { stroke: var(--stem); stroke-width: 3.2; stroke-linecap: round }
+.stem { fill: none; stroke: var(--stem) }
+.node { fill: #fff8dc; stroke: color-mix(in oklab, var(--stem), black 40%); stroke-width: 2.2 }
+
+.table { fill: light-dark(#e9dcc0, #37322a) }
+.shadow { fill: #3a2a1026 }
+.clay { fill: #c9744a }
+.clay-shade { fill: #b05f3a }
+.clay-rim { fill: #d38258 }
+.clay-lip { fill: #e39d74 }
+.soil { fill: #4b3626 }
+
+@media (prefers-reduced-motion: reduce) {
+  .posed { transition: none }
+}
