@@ -1,0 +1,37 @@
+// All that the owner has decided: a plant, the cuts on it, her notes and her requirements.
+import json { Json }
+import ./growing/species { Stock }
+import ./rules/plant { NodeId }
+import ./rules/requirements { Requirements }
+
+// `node` is the one just above the cut.
+pub data Cut { node: NodeId, note: Text = "" }
+
+pub data Lesson { stock: Stock, wanted: Requirements = Requirements {}, cuts: List<Cut> = [] }
+
+pub Lesson is Json
+
+pub fn Lesson.cut_nodes(self) -> List<NodeId> { @cuts.map(cut => cut.node) }
+
+pub fn Lesson.has_cut(self, node: NodeId) -> Bool { @cuts.any(cut => cut.node == node) }
+
+pub fn Lesson.note_on(self, node: NodeId) -> Text {
+  @cuts.first_where(cut => cut.node == node)?.note else ""
+}
+
+pub fn Lesson.add_cut(edit self, node: NodeId) {
+  if not @has_cut(node) { @cuts.push(Cut { node }) }
+}
+
+pub fn Lesson.remove_cut(edit self, node: NodeId) { @cuts.retain(cut => cut.node != node) }
+
+pub fn Lesson.set_note(edit self, node: NodeId, note: Str) {
+  for edit cut in @cuts {
+    if cut.node == node { cut.note = note }
+  }
+}
+
+// Cuts only make sense on the plant that they were marked on.
+pub fn Lesson.replant(edit self, stock: Stock) {
+  if stock != @stock { (@stock, @cuts) = (stock, []) }
+}
