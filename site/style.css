@@ -9,6 +9,15 @@
   --page: light-dark(#f5f1e6, #161a17);
   --paper: light-dark(#fffdf7, #202622);
   --ink: light-dark(#23302a, #eceee6);
+  --wall: light-dark(#fbf9f0, #1c2420);
+  --cutting: light-dark(#136f86, #6cc8de);
+  --waste: light-dark(#a4501c, #eda36c);
+  --parent: light-dark(#477a36, #93c77c);
+  --spotlight: #f3b71b;
 }
+
+.fate-cutting { --fate: var(--cutting) }
+.fate-waste { --fate: var(--waste) }
+.fate-parent { --fate: var(--parent) }
 
 body { background: var(--page) }

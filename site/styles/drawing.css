@@ -14,8 +14,23 @@
 .flame { fill: var(--flame) }
 .vein { fill: none; stroke: var(--edge); stroke-width: 2; stroke-linecap: round }
 .stalk { stroke: var(--stem); stroke-width: 3.2; stroke-linecap: round }
-.stem { fill: none; stroke: var(--stem) }
+.stem { fill: none; stroke: var(--stem); stroke-linecap: round }
 .node { fill: #fff8dc; stroke: color-mix(in oklab, var(--stem), black 40%); stroke-width: 2.2 }
+
+/* Waste is drawn withered. */
+.plant .fate-waste { --blade: #bd9b69; --edge: #85653c; --marking: #dcc69b; --flame: #a5835a; --stem: #a98a5d }
+
+/* The layer is faded as a whole, so that a piece's circles merge into one shape. */
+.halos { opacity: 0.2 }
+.halo { fill: var(--fate); transition: fill 0.2s }
+.fate-parent .halo { fill: transparent }
+.plant .halo.lit { fill: var(--spotlight) }
+
+svg text { text-anchor: middle; dominant-baseline: central; user-select: none }
+.stem-letter { font: italic 19px var(--font-heading); fill: var(--ink); stroke: var(--wall); stroke-width: 4; stroke-linejoin: round; paint-order: stroke }
+.cut-mark line { stroke: var(--fate); stroke-width: 2.5; stroke-dasharray: 5 3 }
+.cut-mark circle { fill: var(--fate); stroke: var(--wall); stroke-width: 2 }
+.cut-mark text { fill: var(--wall); font-size: 16px; font-weight: 700 }
 
 .table { fill: light-dark(#e9dcc0, #37322a) }
 .shadow { fill: #3a2a1026 }

@@ -1,27 +1,72 @@
 // Draws a plant in layers, so that a leaf never hides a stem or a node.
 import ../growing/specimen { Joint, Specimen }
+import ../rules/guide { Step }
+import ../rules/plant { NodeId }
 import ./leaves { LeafDrawing }
 import ./parts { Posed, StockPot, path_of }
 import ./scene { Scene, table_top, width }
 
-pub view PlantDrawing(specimen: Specimen, layout: Scene) {
+// What becomes of a node, by which the style sheet colors it.
+pub type Fate = parent | cutting | waste
+
+pub fn fate_of(step: Step) -> Fate {
+  if step.verdict == :cutting { :cutting } else { :waste }
+}
+
+fn fate_after(made: [Step], node: NodeId?) -> Fate {
+  id = node else return :parent
+  made.first_where(step => step.nodes.has(id)).map(step => fate_of(step)) else :parent
+}
+
+// `made` has the cuts that have been made, and the nodes in `lit` are picked out.
+pub view PlantDrawing(specimen: Specimen, layout: Scene, made: [Step], lit: [NodeId] = []) {
+  live fates = specimen.plant.ids().map(id => fate_after(made, id))
+
   <g class="plant species-{specimen.species.name}" aria-hidden="true">
-    <rect class="table" x={-width} y={table_top - 26.0} width={3.0 * width} height="400"/>
     <Posed pose={layout.parent}><StockPot/></Posed>
+    <g class="halos">
+      for id, joint in specimen.joints key id {
+        <Posed pose={layout.poses[id]} class="fate-{@fates[id].name}">
+          <Halo joint={joint} is_lit={lit.has(id)}/>
+        </Posed>
+      }
+    </g>
     for id, joint in specimen.joints key id {
-      <Posed pose={layout.poses[id]} class="shade-{id % 3}">
+      <Posed pose={layout.poses[id]} class="fate-{@fates[id].name} shade-{id % 3}">
         for index, leaf in joint.leaves key index {
           <LeafDrawing species={specimen.species} leaf={leaf} node={joint.stem.end}/>
         }
       </Posed>
     }
     for id, joint in specimen.joints key id {
-      <Posed pose={layout.pose_below(specimen, id)}>
+      fate = fate_after(made, specimen.plant.nodes[id].below)
+      <Posed pose={layout.pose_below(specimen, id)} class="fate-{fate.name}">
         <path class="stem" d={path_of(joint.stem.first_half())} stroke-width={joint.thickness}/>
       </Posed>
     }
     for id, joint in specimen.joints key id {
-      <Posed pose={layout.poses[id]}><StemAndNode joint={joint}/></Posed>
+      <Posed pose={layout.poses[id]} class="fate-{@fates[id].name}">
+        <StemAndNode joint={joint}/>
+      </Posed>
+    }
+  </g>
+}
+
+// It runs past the picture's edges, to fill a frame of any shape.
+pub view Table() {
+  <rect class="table" x={-width} y={table_top - 26.0} width={3.0 * width} height="900"/>
+}
+
+view Halo(joint: Joint, is_lit: Bool) {
+  <g class="halo" class.lit={is_lit}>
+    <circle
+      cx={joint.stem.end.x}
+      cy={joint.stem.end.y}
+      r={joint.stem.end.distance_to(joint.stem.middle()) + 5.0}
+    />
+    for index, leaf in joint.leaves key index {
+      middle = joint.middle_of(leaf)
+      <circle cx={middle.x} cy={middle.y} r={leaf.blade * 0.62}/>
     }
   </g>
 }

@@ -1,0 +1,48 @@
+// The numbers on the cuts and the letters on the stems, which keep their size at any scale.
+import ../growing/geometry { Point }
+import ../growing/specimen { Specimen }
+import ../rules/guide { Step }
+import ../rules/plant { NodeId }
+import ./parts { Posed }
+import ./plant_drawing { fate_of }
+import ./pose { Pose }
+import ./scene { Scene }
+
+// A cut's number goes on whichever side of its stem is further from the other stems.
+fn clear_heading(specimen: Specimen, cut: NodeId) -> F64 {
+  stem = specimen.joints[cut].stem
+  (left, right) = (stem.middle_heading() - 90.0, stem.middle_heading() + 90.0)
+  if crowd_beside(specimen, cut, left) < crowd_beside(specimen, cut, right) { left } else { right }
+}
+
+fn crowd_beside(specimen: Specimen, cut: NodeId, heading: F64) -> F64 {
+  spot = specimen.joints[cut].stem.middle().toward(heading, 30.0)
+  specimen.joints.sum(joint => 1.0 / (1.0 + joint.stem.middle().distance_to(spot).powi(3)))
+}
+
+pub view CutMark(specimen: Specimen, layout: Scene, step: Step, ...g) {
+  live middle = specimen.joints[step.cut].stem.middle()
+  live stump = layout.pose_below(specimen, step.cut).place(@middle)
+  live tag = Point {}.toward(clear_heading(specimen, step.cut), 30.0)
+
+  <Posed pose={Pose { at: @stump.halfway_to(layout.poses[step.cut].place(@middle)) }}>
+    <g class="cut-mark fate-{fate_of(step).name}" aria-hidden="true" ...>
+      <line x1={@tag.x * -0.6} y1={@tag.y * -0.6} x2={@tag.x} y2={@tag.y}/>
+      <circle cx={@tag.x} cy={@tag.y} r="14"/>
+      <text x={@tag.x} y={@tag.y}>{step.number}</text>
+    </g>
+  </Posed>
+}
+
+// Each stem's letter is just past its tip, and leans away from a single leaf there.
+pub view StemLetters(specimen: Specimen, layout: Scene) {
+  for id, joint in specimen.joints key id {
+    if not specimen.is_tip(id) { continue }
+    ahead = joint.stem.end_heading()
+    lean = joint.leaves.sum(leaf => ahead - leaf.heading) / 2.0
+    spot = joint.stem.end.toward(ahead + lean, if joint.leaves.size == 2 { 48.0 } else { 26.0 })
+    <Posed pose={Pose { at: layout.poses[id].place(spot) }} aria-hidden="true">
+      <text class="stem-letter">"{joint.shoot_name()}"</text>
+    </Posed>
+  }
+}
