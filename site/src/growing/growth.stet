@@ -102,13 +102,17 @@ fn leaves_kept(habit: Habit, height: Int, edit rng: Rng) -> LeafCount {
 }
 
 fn add_leaves(edit grown: Specimen, id: NodeId, habit: Habit, edit rng: Rng) {
-  (size, spread) = if grown.is_tip(id) { (0.78, 42.0) } else { (1.0, 66.0) }
+  (size, spread) = if grown.is_tip(id) { (0.78, 46.0) } else { (1.0, 72.0) }
   for index in 0..grown.plant.nodes[id].leaves {
     joint = grown.joints[id]
     side = if (joint.place + index) % 2 == 0 { 1.0 } else { -1.0 }
-    heading = joint.stem.end_heading() + side * spread + wobble(edit rng, 8.0)
+    ahead = joint.stem.end_heading() + wobble(edit rng, 8.0)
     blade = habit.blade * (size + wobble(edit rng, 0.1))
-    choices = swerves.map(swerve => Leaf { heading: heading + swerve, stalk: habit.stalk, blade })
+
+    // Leaves take turns left and right, but a single one may cross over if its side is taken.
+    sides: List<F64> = if grown.plant.nodes[id].leaves == 1 { [side, -side] } else { [side] }
+    headings = sides.flat_map(it => swerves.map(swerve => ahead + it * spread + swerve))
+    choices = headings.map(heading => Leaf { heading, stalk: habit.stalk, blade })
     leaf = choices.min_by(it => crowding(grown.joints, joint.middle_of(it), blade))
     grown.joints[id].leaves.push(leaf else panic("there's always a swerve to try"))
   }
