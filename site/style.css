@@ -1,4 +1,5 @@
 @import "stet/look";
+@import "./styles/frame.css";
 @import "./styles/drawing.css";
 
 @palette { color: #2c6a48; gray: warm }

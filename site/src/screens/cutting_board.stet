@@ -1,0 +1,120 @@
+// The drawing on which cuts are marked, by pointer or by keyboard.
+import extra/zoomable { Zoomable }
+import ../drawing/labels { CutMark, StemLetters }
+import ../drawing/parts { Posed, path_of }
+import ../drawing/plant_drawing { PlantDrawing, Table, fate_of }
+import ../drawing/scene { Scene }
+import ../rules/guide { Guide }
+import ../rules/plant { NodeId, Plant }
+import ../session
+import ../wording
+
+// `aim` is the stem that the pointer or the keyboard is on.
+pub view CuttingBoard(edit aim: NodeId?) {
+  live layout = scene.pulled_apart(session.specimen, session.guide)
+  live trial = @aim.map(id => Guide(session.specimen.plant, session.cuts + [id], session.wanted))
+  live piece = if @aim is some(id) { @trial?.step_at(id) } else { none }
+
+  <div class="picture">
+    <Zoomable label="The plant" fills={true} most={4.0} key={session.stock}>
+      <svg viewBox="0 0 {scene.width} {scene.height}" role="group" aria-label="Places to cut">
+        <Table/>
+        <PlantDrawing
+          specimen={session.specimen}
+          layout={@layout}
+          made={session.guide.steps}
+          lit={@piece?.nodes else []}
+        />
+        <StemLetters specimen={session.specimen} layout={@layout}/>
+        <StemButtons layout={@layout} aim={edit @aim}/>
+        for step in session.guide.steps {
+          <CutMark specimen={session.specimen} layout={@layout} step={step}/>
+        }
+      </svg>
+    </Zoomable>
+  </div>
+  <p class="caption">
+    if @trial is some(trial) and @piece is some(piece) {
+      <span>
+        if session.cuts.has(piece.cut) { "Cut {piece.number}: " } else { "Cut here: " }
+      </span>
+      "{wording.counts(piece.tally)}. "
+      <strong class="fate-{fate_of(piece).name}">
+        "{wording.verdict(piece, session.wanted)}. "
+      </strong>
+      <Consequence trial={trial} is_marked={session.cuts.has(piece.cut)}/>
+    } else {
+      <strong>"Click a stem to cut it. "</strong>
+      "The pale dots are nodes, the joints that new growth comes from."
+    }
+  </p>
+}
+
+view Consequence(trial: Guide, is_marked: Bool) {
+  if is_marked {
+    "Click the stem again to mend it."
+  } else if trial.is_parent_short {
+    <strong class="danger">
+      "The parent would keep only {wording.leaves(trial.parent.leaves)}."
+    </strong>
+  } else {
+    "The parent would keep {wording.leaves(trial.parent.leaves)}."
+  }
+}
+
+// The Tab key stops at only one stem, and the arrow keys go on from there.
+view StemButtons(layout: Scene, edit aim: NodeId?) {
+  var tab_stop: NodeId = 0
+
+  fn press(id: NodeId, event: KeyEvent) {
+    if event.key is "Enter" | " " {
+      session.toggle_cut(id)
+    } else {
+      next = neighbor(session.specimen.plant, id, event.key) else return
+      Window.focus("stem-{next}")
+    }
+
+    event.prevent_default()
+    event.stop_propagation()
+  }
+
+  for id, joint in session.specimen.joints key id {
+    // A button stays with the stump, so that it's still under the pointer after the cut.
+    <Posed pose={layout.pose_below(session.specimen, id)}>
+      <path
+        id="stem-{id}"
+        class="stem-button"
+        d={path_of(joint.stem)}
+        role="button"
+        tabindex={if id == @tab_stop { 0 } else { -1 }}
+        aria-label={session.specimen.locate(id)}
+        aria-pressed={session.cuts.has(id)}
+        on.click={if event.click_count < 2 { session.toggle_cut(id) }}
+        on.keydown={press(id, event)}
+        on.pointerenter={@aim = id}
+        on.pointerleave={@aim = none}
+        on.focus={(@aim, @tab_stop) = (id, id)}
+        on.blur={@aim = none}
+      />
+      if @aim == id and not session.cuts.has(id) {
+        middle = joint.stem.middle()
+        <path
+          class="aim"
+          d="M-26 0H26"
+          transform="translate({middle.x} {middle.y}) rotate({joint.stem.middle_heading()})"
+        />
+      }
+    </Posed>
+  }
+}
+
+// Up and down follow a stem. The plant grew a level at a time, so the next id is the next across.
+fn neighbor(plant: Plant, id: NodeId, key: Str) -> NodeId? {
+  match key {
+    "ArrowUp" => plant.nodes.find_where(node => node.below == id) else id
+    "ArrowDown" => plant.nodes[id].below else id
+    "ArrowLeft" => max(id, 1) - 1
+    "ArrowRight" => min(id + 1, plant.nodes.size - 1)
+    else => none
+  }
+}

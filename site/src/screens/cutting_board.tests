@@ -1,0 +1,43 @@
+import test_tabs { css, open_tab }
+
+with test_tabs
+
+test "a click cuts a stem, and another mends it" {
+  tab = open_tab("/")
+  tab.click("Stem J, where it leaves stem C")
+  expect (tab.count(css(".cut-mark")), tab.count(css(".fate-cutting .node"))) == (6, 12)
+  tab.click("Stem J, where it leaves stem C")
+  expect (tab.count(css(".cut-mark")), tab.count(css(".fate-cutting .node"))) == (5, 9)
+}
+
+test "a double click makes one cut" {
+  tab = open_tab("/")
+  tab.double_click("Stem J, where it leaves stem C")
+  expect tab.count(css(".cut-mark")) == 6
+}
+
+test "pointing at a stem shows what a cut there would take, up to the other cuts" {
+  tab = open_tab("/")
+  tab.hover("Stem B, just above the soil")
+  expect tab.texts(css(".caption"))
+    == ["Cut here: 7 nodes, 6 leaves. Could root. The parent would keep 14 leaves."]
+  expect (tab.count(css(".halo.lit")), tab.count(css(".cut-mark"))) == (7, 5)
+
+  tab.click("Stem B, just above the soil")
+  tab.hover("Stem C, just above the soil")
+  expect tab.texts(css(".caption"))
+    == ["Cut here: 8 nodes, 8 leaves. Could root. The parent would keep only 6 leaves."]
+
+  tab.hover("Stem D, between nodes 2 and 3")
+  expect tab.texts(css(".caption"))
+    == ["Cut 5: 1 node, 1 leaf. Waste: needs 2 nodes. Click the stem again to mend it."]
+}
+
+test "the arrow keys climb the plant, and Enter cuts" {
+  tab = open_tab("/")
+  tab.focus("Stem A, just above the soil")
+  for key in ["left", "down", "right", "up", "up", "down"] { tab.press(key) }
+  expect tab.is_focused("Stem B, between nodes 1 and 2")
+  tab.press("enter")
+  expect tab.attribute("Stem B, between nodes 1 and 2", "aria-pressed") == "true"
+}
