@@ -1,5 +1,6 @@
 @import "stet/look";
 @import "./styles/frame.css";
+@import "./styles/panel.css";
 @import "./styles/drawing.css";
 
 @palette { color: #2c6a48; gray: warm }
@@ -14,6 +15,7 @@
   --cutting: light-dark(#136f86, #6cc8de);
   --waste: light-dark(#a4501c, #eda36c);
   --parent: light-dark(#477a36, #93c77c);
+  --alarm: light-dark(#b3261e, #ff938a);
   --spotlight: #f3b71b;
 }
 

@@ -26,7 +26,7 @@ pub view CutMark(specimen: Specimen, layout: Scene, step: Step, ...g) {
   live tag = Point {}.toward(clear_heading(specimen, step.cut), 30.0)
 
   <Posed pose={Pose { at: @stump.halfway_to(layout.poses[step.cut].place(@middle)) }}>
-    <g class="cut-mark fate-{fate_of(step).name}" aria-hidden="true" ...>
+    <g class="cut-mark fate-{fate_of(step).name}" role="presentation" ...>
       <line x1={@tag.x * -0.6} y1={@tag.y * -0.6} x2={@tag.x} y2={@tag.y}/>
       <circle cx={@tag.x} cy={@tag.y} r="14"/>
       <text x={@tag.x} y={@tag.y}>{step.number}</text>

@@ -15,7 +15,8 @@ pub fn fate_of(step: Step) -> Fate {
 
 fn fate_after(made: [Step], node: NodeId?) -> Fate {
   id = node else return :parent
-  made.first_where(step => step.nodes.has(id)).map(step => fate_of(step)) else :parent
+  at = made.find_where(step => step.nodes.has(id)) else return :parent
+  fate_of(made[at])
 }
 
 // `made` has the cuts that have been made, and the nodes in `lit` are picked out.

@@ -28,7 +28,13 @@ pub view CuttingBoard(edit aim: NodeId?) {
         <StemLetters specimen={session.specimen} layout={@layout}/>
         <StemButtons layout={@layout} aim={edit @aim}/>
         for step in session.guide.steps {
-          <CutMark specimen={session.specimen} layout={@layout} step={step}/>
+          <CutMark
+            specimen={session.specimen}
+            layout={@layout}
+            step={step}
+            class="clickable"
+            on.click={Window.focus("note-{step.cut}")}
+          />
         }
       </svg>
     </Zoomable>

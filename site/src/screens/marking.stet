@@ -1,6 +1,9 @@
 // The first screen, where the owner plans her cuts.
 import ../rules/plant { NodeId }
+import ./cut_list { CutList }
 import ./cutting_board { CuttingBoard }
+import ./requirement_sliders { RequirementSliders }
+import ./summary { ParentWarning, Summary }
 
 pub view Marking() {
   var aim: NodeId? = none
@@ -9,5 +12,13 @@ pub view Marking() {
     <section class="stage" aria-label="Drawing">
       <CuttingBoard aim={edit @aim}/>
     </section>
+    <div class="panel">
+      <Summary/>
+      <div class="panel-body">
+        <RequirementSliders/>
+        <ParentWarning/>
+        <CutList aim={edit @aim}/>
+      </div>
+    </div>
   </div>
 }

@@ -1,0 +1,86 @@
+import test_tabs { BrowserTab, css, open_tab, role }
+
+with test_tabs
+
+// These are the cuttings, the pots, the waste and the parent's leaves.
+fn figures(tab: BrowserTab) -> List<Text> { tab.texts(css(".summary dd")) }
+
+test "the example's pieces are listed from the tips inward, and added up" {
+  tab = open_tab("/")
+  expect tab.texts(css(".step h3")) == [
+    "Stem B, between nodes 5 and 6",
+    "Stem C, between nodes 4 and 5",
+    "Stem F, between nodes 1 and 2",
+    "Stem G, between nodes 1 and 2",
+    "Stem D, between nodes 2 and 3",
+  ]
+  expect tab.texts(css(".outcome")) == [
+    "2 nodes, 2 leaves. Could root. Pot 1.",
+    "2 nodes, 2 leaves. Could root. Pot 1.",
+    "2 nodes, 2 leaves. Could root. Pot 1.",
+    "3 nodes, 3 leaves. Could root. Pot 2.",
+    "1 node, 1 leaf. Waste: needs 2 nodes.",
+  ]
+  expect figures(tab) == ["4", "2", "1", "20 of 30"]
+}
+
+test "a cut through a cutting can turn both halves into waste" {
+  tab = open_tab("/")
+  tab.click("Stem B, between nodes 6 and 7")
+  expect figures(tab) == ["3", "1", "3", "20 of 30"]
+}
+
+test "the pieces are judged again when a requirement changes" {
+  tab = open_tab("/")
+  tab.type("Cuttings to a pot", "1")
+  expect figures(tab) == ["4", "4", "1", "20 of 30"]
+  tab.type("Nodes a cutting needs", "3")
+  expect figures(tab) == ["1", "1", "4", "20 of 30"]
+  expect tab.texts(css(".outcome"))[0] == "2 nodes, 2 leaves. Waste: needs 3 nodes."
+  tab.type("Nodes a cutting needs", "1")
+  expect tab.texts(css(".outcome"))[4] == "1 node, 1 leaf. Waste: needs 2 leaves."
+  tab.type("Leaves a cutting needs", "1")
+  expect figures(tab) == ["5", "5", "0", "20 of 30"]
+}
+
+test "each slider can go to both of its ends" {
+  tab = open_tab("/")
+  for (key, expected) in [("home", "1 0 0 1"), ("end", "8 8 60 6")] {
+    for place in 1..=4 {
+      tab.press_in(css(".requirements label:nth-of-type({place}) input"), key)
+    }
+
+    expect tab.texts(css(".requirements b")).join(" ") == expected
+  }
+}
+
+test "there's a warning for as long as the parent keeps too few leaves" {
+  tab = open_tab("/")
+  tab.type("Leaves the parent needs", "20")
+  expect not tab.is_visible(role(:alert))
+  tab.type("Leaves the parent needs", "21")
+  expect tab.texts(role(:alert)) == [
+    "The parent keeps too few leaves. It's left with 20 leaves, and needs 21. Take less from it.",
+  ]
+  tab.click("Remove cut 5")
+  expect not tab.is_visible(role(:alert))
+  tab.type("Leaves the parent needs", "31")
+  expect tab.has_text(role(:alert), "This plant has too few even uncut.")
+}
+
+test "a note follows its cut when the numbers change" {
+  tab = open_tab("/")
+  tab.click(css(".cut-mark text", text: "2"))
+  expect tab.is_focused("Note on cut 2")
+  tab.type("Note on cut 2", "Mind the aerial root.")
+  tab.click("Stem B, between nodes 6 and 7")
+  expect tab.value("Note on cut 3") == "Mind the aerial root."
+  expect tab.value("Note on cut 1") == ""
+}
+
+test "clearing the cuts leaves the whole plant as the parent" {
+  tab = open_tab("/")
+  tab.click("Clear")
+  expect figures(tab) == ["0", "0", "0", "30 of 30"]
+  expect tab.has_text(css(".cuts"), "No cuts yet.") and tab.is_disabled("Clear")
+}

@@ -1,0 +1,53 @@
+// The owner's requirements. They're sliders so that none can be left blank or half typed.
+import ../rules/requirements { Requirements }
+import ../session
+
+pub view RequirementSliders() {
+  live wanted = session.wanted
+
+  <section class="requirements" aria-labelledby="requirements">
+    <h2 id="requirements">"Your requirements"</h2>
+    <Slider
+      label="Nodes a cutting needs"
+      count={@wanted.min_nodes}
+      least={1}
+      most={8}
+      on.slide={session.set_wanted(Requirements { ..@wanted, min_nodes: value })}
+    />
+    <Slider
+      label="Leaves a cutting needs"
+      count={@wanted.min_leaves}
+      least={0}
+      most={8}
+      on.slide={session.set_wanted(Requirements { ..@wanted, min_leaves: value })}
+    />
+    <Slider
+      label="Leaves the parent needs"
+      count={@wanted.parent_leaves}
+      least={0}
+      most={60}
+      on.slide={session.set_wanted(Requirements { ..@wanted, parent_leaves: value })}
+    />
+    <Slider
+      label="Cuttings to a pot"
+      count={@wanted.per_pot}
+      least={1}
+      most={6}
+      on.slide={session.set_wanted(Requirements { ..@wanted, per_pot: value })}
+    />
+  </section>
+}
+
+view Slider(label: Str, count: Int, least: Int, most: Int, on.slide: Int) {
+  <label>
+    <span>{label} <b>{count}</b></span>
+    <input
+      type="range"
+      aria-label={label}
+      min={least}
+      max={most}
+      value={count}
+      on.input={on.slide(value)}
+    />
+  </label>
+}

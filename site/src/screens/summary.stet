@@ -1,0 +1,33 @@
+// What the cuts add up to.
+import icons { Icon }
+import ../session
+import ../wording
+
+pub view Summary() {
+  guide = session.guide
+
+  <dl class="summary">
+    <div class="fate-cutting"><dt>"Cuttings"</dt><dd>{guide.cuttings}</dd></div>
+    <div class="fate-cutting"><dt>"Pots"</dt><dd>{guide.pots}</dd></div>
+    <div class="fate-waste"><dt>"Waste"</dt><dd>{guide.waste()}</dd></div>
+    <div class="fate-parent" class.short={guide.is_parent_short}>
+      <dt>"Parent's leaves"</dt>
+      <dd>"{guide.parent.leaves} " <small>"of {session.specimen.plant.leaf_count()}"</small></dd>
+    </div>
+  </dl>
+}
+
+pub view ParentWarning() {
+  if not session.guide.is_parent_short { return }
+
+  is_too_small = session.specimen.plant.leaf_count() < session.wanted.parent_leaves
+
+  <p class="parent-warning" role="alert">
+    <Icon name={icons.triangle_alert}/>
+    <span>
+      <strong>"The parent keeps too few leaves. "</strong>
+      "It's left with {wording.leaves(session.guide.parent.leaves)}, and needs {session.wanted.parent_leaves}. "
+      if is_too_small { "This plant has too few even uncut." } else { "Take less from it." }
+    </span>
+  </p>
+}
