@@ -1,11 +1,24 @@
-// The lesson that's open. Other files read it, and change it only through the functions here.
+// The lesson that's open, which is saved in the browser. Other files read it, and change it only
+// through the functions here, so that every change can be undone.
+import storage
+import extra/undo { History }
+import widgets/toasts
 import ./example { example_lesson }
 import ./growing/growth { grow }
+import ./lesson { Lesson }
 import ./rules/guide { Guide }
 import ./rules/plant { NodeId }
 import ./rules/requirements { Requirements }
 
-pub var lesson = example_lesson()
+// A run of small changes that Undo takes back together.
+type Gesture = typing(NodeId) | sliding
+
+live store = storage.slot("lesson", example_lesson(), on.outside_change: forget_history())
+
+var history = History<Lesson>.new()
+var gesture: Gesture? = none
+
+pub live lesson = @store.value
 
 // The plant is only grown again when this changes, and not at each cut.
 pub live stock = @lesson.stock
@@ -13,13 +26,53 @@ pub live wanted = @lesson.wanted
 pub live cuts = @lesson.cut_nodes()
 pub live specimen = grow(@stock)
 pub live guide = Guide(@specimen.plant, @cuts, @wanted)
+pub live can_undo = @history.can_undo()
+pub live can_redo = @history.can_redo()
 
-pub fn toggle_cut(node: NodeId) {
-  if @lesson.has_cut(node) { @lesson.remove_cut(node) } else { @lesson.add_cut(node) }
+fn change(make_change: fn(edit Lesson), part_of: Gesture? = none) {
+  var changed = copy @lesson
+  make_change(edit changed)
+  if changed == @lesson { return }
+
+  if part_of is none or part_of != @gesture { @history.record(@lesson) }
+  @gesture = part_of
+  @store.set(changed)
 }
 
-pub fn clear_cuts() { @lesson.cuts.clear() }
+pub fn end_gesture() { @gesture = none }
 
-pub fn set_note(node: NodeId, note: Str) { @lesson.set_note(node, note) }
+// Otherwise Undo would erase what another tab has done.
+fn forget_history() {
+  @history.clear()
+  end_gesture()
+}
 
-pub fn set_wanted(chosen: Requirements) { @lesson.wanted = chosen }
+pub fn undo_change() {
+  var restored = copy @lesson
+  if @history.undo(edit restored) { @store.set(restored) }
+  end_gesture()
+}
+
+pub fn redo_change() {
+  var restored = copy @lesson
+  if @history.redo(edit restored) { @store.set(restored) }
+  end_gesture()
+}
+
+pub fn toggle_cut(node: NodeId) {
+  if not @lesson.has_cut(node) { return change(it => it.add_cut(node)) }
+
+  if not @lesson.note_on(node).is_blank() {
+    toasts.show("That cut had a note. Undo brings both back.")
+  }
+
+  change(it => it.remove_cut(node))
+}
+
+pub fn clear_cuts() { change(it => it.cuts.clear()) }
+
+pub fn set_note(node: NodeId, note: Str) {
+  change(it => it.set_note(node, note), part_of: :typing(node))
+}
+
+pub fn set_wanted(chosen: Requirements) { change(it => it.wanted = chosen, part_of: :sliding) }

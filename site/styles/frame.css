@@ -9,6 +9,8 @@
 .workspace { display: grid; grid-template-columns: minmax(0, 1fr); gap: 1.25rem }
 
 .stage { display: flex; flex-direction: column; overflow: hidden; background: var(--wall); border: 1px solid var(--border); border-radius: 16px }
+.toolbar { display: flex; flex-wrap: wrap; align-items: center; gap: 0.5rem; padding: 0.75rem }
+.history { display: flex; margin-left: auto }
 .picture { position: relative; aspect-ratio: 1000 / 760; overflow: hidden }
 .picture svg[role] { display: block; width: 100%; height: 100%; overflow: visible }
 

@@ -56,6 +56,7 @@ view CutRow(step: Step, edit aim: NodeId?) {
       placeholder="Why cut here? Add a note."
       value={session.lesson.note_on(step.cut)}
       on.input={session.set_note(step.cut, value)}
+      on.blur={session.end_gesture()}
     ></textarea>
   </li>
 }

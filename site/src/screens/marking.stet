@@ -4,12 +4,14 @@ import ./cut_list { CutList }
 import ./cutting_board { CuttingBoard }
 import ./requirement_sliders { RequirementSliders }
 import ./summary { ParentWarning, Summary }
+import ./toolbar { Toolbar }
 
 pub view Marking() {
   var aim: NodeId? = none
 
   <div class="workspace">
     <section class="stage" aria-label="Drawing">
+      <Toolbar/>
       <CuttingBoard aim={edit @aim}/>
     </section>
     <div class="panel">

@@ -48,6 +48,7 @@ view Slider(label: Str, count: Int, least: Int, most: Int, on.slide: Int) {
       max={most}
       value={count}
       on.input={on.slide(value)}
+      on.change={session.end_gesture()}
     />
   </label>
 }

@@ -1,0 +1,72 @@
+import test_tabs { BrowserTab, css, open_tab }
+
+with test_tabs
+
+fn cut_count(tab: BrowserTab) -> Int { tab.count(css(".cuts .step")) }
+
+test "cuts, notes and requirements outlast a reload" {
+  tab = open_tab("/")
+  tab.click("Remove cut 3")
+  tab.type("Note on cut 2", "Für später <b>🌱</b>")
+  tab.type("Cuttings to a pot", "5")
+  tab.reload()
+  expect cut_count(tab) == 4
+  expect tab.value("Note on cut 2") == "Für später <b>🌱</b>"
+  expect tab.value("Cuttings to a pot") == "5"
+}
+
+test "Undo brings back a cut with its note, and Redo removes it again" {
+  tab = open_tab("/")
+  expect tab.is_disabled("Undo")
+  tab.click("Remove cut 5")
+  expect tab.is_visible("That cut had a note. Undo brings both back.")
+  tab.press("ctrl+z")
+  expect tab.value("Note on cut 5") == "The usual mistake: a pretty leaf, but only one node."
+  tab.click("Redo")
+  expect cut_count(tab) == 4 and tab.is_disabled("Redo")
+}
+
+test "each note's typing, and each slider's move, is one step to undo" {
+  tab = open_tab("/")
+  for text in ["L", "Le", "Leggy"] { tab.type("Note on cut 2", text) }
+  tab.type("Note on cut 3", "Crowded")
+  tab.type("Cuttings to a pot", "5")
+  tab.type("Nodes a cutting needs", "4")
+  tab.click("Undo")
+  expect (tab.value("Nodes a cutting needs"), tab.value("Cuttings to a pot")) == ("2", "5")
+  tab.click("Undo")
+  tab.click("Undo")
+  expect (tab.value("Note on cut 2"), tab.value("Note on cut 3")) == ("Leggy", "")
+  tab.click("Undo")
+  expect tab.value("Note on cut 2") == "" and tab.is_disabled("Undo")
+}
+
+test "two tabs share a lesson, and neither can undo the other's work" {
+  (first, second) = (open_tab("/"), open_tab("/"))
+  first.type("Note on cut 2", "Half a tho")
+  second.click("Remove cut 3")
+  expect cut_count(first) == 4 and first.is_disabled("Undo")
+  first.type("Note on cut 2", "Half a thought")
+  expect cut_count(second) == 4 and second.value("Note on cut 2") == "Half a thought"
+  first.click("Undo")
+  expect cut_count(first) == 4 and first.value("Note on cut 2") == "Half a tho"
+}
+
+test "a saved lesson that asks for no nodes isn't used" {
+  tab = open_tab("/")
+  tab.store(
+    :local,
+    "lesson",
+    `{"stock":{"species":"jade","age":"young","seed":1},"wanted":{"min_nodes":0}}`,
+  )
+  tab.reload()
+  expect cut_count(tab) == 5 and tab.value("Nodes a cutting needs") == "2"
+}
+
+test "the page still works when it can't save" {
+  tab = open_tab("/")
+  tab.set_storage_full(true)
+  tab.click("Remove cut 3")
+  tab.click("Remove cut 2")
+  expect cut_count(tab) == 3
+}
