@@ -5,6 +5,7 @@ import extra/undo { History }
 import widgets/toasts
 import ./example { example_lesson }
 import ./growing/growth { grow }
+import ./growing/species { Stock, seed_count }
 import ./lesson { Lesson }
 import ./rules/guide { Guide }
 import ./rules/plant { NodeId }
@@ -76,3 +77,16 @@ pub fn set_note(node: NodeId, note: Str) {
 }
 
 pub fn set_wanted(chosen: Requirements) { change(it => it.wanted = chosen, part_of: :sliding) }
+
+pub fn replant(chosen: Stock) {
+  if chosen != @stock and not @cuts.is_empty() {
+    toasts.show("Here's a new plant. Undo brings back the last one, with its cuts.")
+  }
+
+  change(it => it.replant(chosen))
+}
+
+pub fn grow_another() {
+  other_seed = (@stock.seed + 1 + Random.below(seed_count - 1)) % seed_count
+  replant(Stock { ..@stock, seed: other_seed })
+}

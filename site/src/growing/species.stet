@@ -14,7 +14,9 @@ pub table Age | label: Str  | nodes: Int | extra_stems: Int {
   overgrown   | "Overgrown" | 50         | 2
 }
 
-pub type Seed = Int where 0 <= it <= 9999
+pub const seed_count = 10_000
+
+pub type Seed = Int where 0 <= it < seed_count
 
 // This is all that it takes to grow the same plant again.
 pub data Stock { species: Species, age: Age, seed: Seed }

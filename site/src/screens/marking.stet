@@ -1,5 +1,6 @@
 // The first screen, where the owner plans her cuts.
 import ../rules/plant { NodeId }
+import ../session
 import ./cut_list { CutList }
 import ./cutting_board { CuttingBoard }
 import ./requirement_sliders { RequirementSliders }
@@ -8,6 +9,12 @@ import ./toolbar { Toolbar }
 
 pub view Marking() {
   var aim: NodeId? = none
+
+  task forget_aim {
+    restart on session.stock
+
+    @aim = none
+  }
 
   <div class="workspace">
     <section class="stage" aria-label="Drawing">

@@ -1,9 +1,25 @@
 // The controls above the drawing.
 import icons { Icon }
+import ../growing/species { Age, Species, Stock }
 import ../session
 
 pub view Toolbar() {
   <div class="toolbar">
+    <select
+      aria-label="Species"
+      value={session.stock.species}
+      on.change={session.replant(Stock { ..session.stock, species: value })}
+    >
+      for kind in Species.all { <option value={kind.name}>{kind.label}</option> }
+    </select>
+    <select
+      aria-label="Size"
+      value={session.stock.age}
+      on.change={session.replant(Stock { ..session.stock, age: value })}
+    >
+      for age in Age.all { <option value={age.name}>{age.label}</option> }
+    </select>
+    <button on.click={session.grow_another()}><Icon name={icons.sprout}/>"Grow another"</button>
     <div class="history">
       <button
         class="icon ghost"
