@@ -10,6 +10,7 @@ import ./lesson { Lesson }
 import ./rules/guide { Guide }
 import ./rules/plant { NodeId }
 import ./rules/requirements { Requirements }
+import ./rules/suggestion { with_suggestions }
 
 // A run of small changes that Undo takes back together.
 type Gesture = typing(NodeId) | sliding
@@ -68,6 +69,15 @@ pub fn toggle_cut(node: NodeId) {
   }
 
   change(it => it.remove_cut(node))
+}
+
+pub fn suggest_cuts() {
+  suggested = with_suggestions(@specimen.plant, @cuts, @wanted)
+  if suggested.size == @cuts.size {
+    return toasts.show("The parent can't spare another cutting that meets your requirements.")
+  }
+
+  change(it => for node in suggested { it.add_cut(node) })
 }
 
 pub fn clear_cuts() { change(it => it.cuts.clear()) }

@@ -21,7 +21,7 @@ fn fate_after(made: [Step], node: NodeId?) -> Fate {
 
 // `made` has the cuts that have been made, and the nodes in `lit` are picked out.
 pub view PlantDrawing(specimen: Specimen, layout: Scene, made: [Step], lit: [NodeId] = []) {
-  live fates = specimen.plant.ids().map(id => fate_after(made, id))
+  live fates = specimen.plant.ids().map(id => fate_after(made, Size(id)))
 
   <g class="plant species-{specimen.species.name}" aria-hidden="true">
     <Posed pose={layout.parent}><StockPot/></Posed>

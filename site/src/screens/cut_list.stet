@@ -10,6 +10,9 @@ pub view CutList(edit aim: NodeId?) {
   <section class="cuts" aria-labelledby="cuts" tabindex="-1">
     <header>
       <h2 id="cuts">"Cuts, tips first"</h2>
+      <button class="small" on.click={session.suggest_cuts()}>
+        <Icon name={icons.lightbulb}/>"Suggest cuts"
+      </button>
       <button
         class="small ghost"
         disabled={session.cuts.is_empty()}

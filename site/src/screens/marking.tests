@@ -84,3 +84,15 @@ test "clearing the cuts leaves the whole plant as the parent" {
   expect figures(tab) == ["0", "0", "0", "30 of 30"]
   expect tab.has_text(css(".cuts"), "No cuts yet.") and tab.is_disabled("Clear")
 }
+
+test "suggestions add cuttings, keep the owner's notes and stop at the parent's limit" {
+  tab = open_tab("/")
+  tab.type("Leaves the parent needs", "16")
+  tab.click("Suggest cuts")
+  expect figures(tab) == ["6", "2", "1", "16 of 30"]
+  expect tab.value("Note on cut 7") == "The usual mistake: a pretty leaf, but only one node."
+  tab.click("Suggest cuts")
+  expect tab.is_visible("The parent can't spare another cutting that meets your requirements.")
+  tab.click("Undo")
+  expect figures(tab) == ["4", "2", "1", "20 of 30"]
+}

@@ -1,0 +1,21 @@
+import ./plant { LeafCount }
+import ./samples { Reach, SmallId, forked_plant, plant_from }
+
+test "cuttings are taken from the tips until the parent can spare no more" {
+  expect with_suggestions(forked_plant(), [], Requirements { parent_leaves: 9 }).is_empty()
+  expect with_suggestions(forked_plant(), [], Requirements { parent_leaves: 8 }) == [3]
+  expect with_suggestions(forked_plant(), [], Requirements { parent_leaves: 5 }) == [3, 6]
+  expect with_suggestions(forked_plant(), [], Requirements { parent_leaves: 0 }) == [3, 6, 1]
+}
+
+test "the owner's own pieces stay as they are, and no waste is added" (
+  sprouts: List<(Reach, LeafCount)>,
+  cuts: List<SmallId>,
+  wanted: Requirements,
+) {
+  (plant, given) = (plant_from(sprouts), cuts.map(cut => Size(cut)))
+  before = Guide(plant, given, wanted)
+  after = Guide(plant, with_suggestions(plant, given, wanted), wanted)
+  expect before.steps.all(step => after.step_at(step.cut)?.nodes == step.nodes)
+  expect after.waste() == before.waste()
+}
