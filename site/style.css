@@ -2,6 +2,7 @@
 @import "./styles/frame.css";
 @import "./styles/panel.css";
 @import "./styles/drawing.css";
+@import "./styles/printout.css";
 
 @palette { color: #2c6a48; gray: warm }
 
@@ -24,3 +25,4 @@
 .fate-parent { --fate: var(--parent) }
 
 body { background: var(--page) }
+h2 { margin: 0; font-family: var(--font-heading) }

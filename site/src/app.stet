@@ -1,13 +1,21 @@
 // Where to Take Cuttings: plan how to divide a houseplant before anyone picks up the scissors.
 import widgets/shortcuts { Command }
+import widgets/tabs
 import widgets/toasts
 import widgets/tooltips
 import ./screens/marking { Marking }
+import ./screens/printout { Printout }
 import ./session
+
+table Screen | label: Str {
+  marking    | "Mark the cuts"
+  guide      | "Cutting guide"
+}
 
 type Shortcut = undo | redo
 
 view Page() {
+  var screen = Screen.marking
   var listener = shortcuts.Listener()
   live commands = [
     Command { id: Shortcut.undo, label: "Undo", keys: "mod+z" },
@@ -15,6 +23,7 @@ view Page() {
   ]
 
   fn press(event: KeyEvent) {
+    if @screen != :marking { return }
     shortcut = @listener.press(event, @commands) else return
     match shortcut {
       :undo => session.undo_change()
@@ -28,8 +37,23 @@ view Page() {
         <h1>"Where to Take Cuttings"</h1>
         <p>"Divide a stock plant before anyone picks up the scissors."</p>
       </hgroup>
+      <tabs.Tabs
+        id="screens"
+        aria-label="Screens"
+        items={Screen.all}
+        selected={@screen}
+        on.select={@screen = value}
+      >
+        view label(screen) { {screen.label} }
+      </tabs.Tabs>
     </header>
-    <main><Marking/></main>
+    <main>
+      <tabs.Panel id="screens">
+        if @screen == :marking { <Marking/> }
+        // The guide is always drawn, so that the browser's own Print gives it from any screen.
+        <div class.paper-only={@screen != :guide}><Printout/></div>
+      </tabs.Panel>
+    </main>
     <toasts.ToastList/>
     <tooltips.Tooltips/>
   </div>

@@ -6,6 +6,8 @@ pub fn leaves(count: Int) -> Text { count.with_noun("leaf", "leaves") }
 
 pub fn nodes(count: Int) -> Text { count.with_noun("node", "nodes") }
 
+pub fn cuttings(count: Int) -> Text { count.with_noun("cutting", "cuttings") }
+
 pub fn counts(tally: Tally) -> Text { "{nodes(tally.nodes)}, {leaves(tally.leaves)}" }
 
 pub fn verdict(step: Step, wanted: Requirements) -> Text {

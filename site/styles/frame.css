@@ -6,6 +6,11 @@
 .masthead h1 { font-size: 1.7rem; line-height: 1.15 }
 .masthead p { margin: 0; color: var(--muted-foreground) }
 
+[role="tablist"] { gap: 0.15rem; padding: 0.25rem; background: var(--paper); border: 1px solid var(--border); border-radius: 2rem; box-shadow: none }
+[role="tab"] { margin: 0; padding: 0.45rem clamp(0.6rem, 2vw, 1.1rem); border: none; border-radius: 2rem; box-shadow: none }
+[role="tab"][aria-selected="true"] { color: var(--primary-foreground); background: var(--primary) }
+[role="tabpanel"] { margin: 0; padding: 0 }
+
 .workspace { display: grid; grid-template-columns: minmax(0, 1fr); gap: 1.25rem }
 
 .stage { display: flex; flex-direction: column; overflow: hidden; background: var(--wall); border: 1px solid var(--border); border-radius: 16px }

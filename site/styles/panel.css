@@ -1,7 +1,7 @@
 /* The figures, the requirements and the list of cuts. */
 
 .panel { display: flex; flex-direction: column; overflow: hidden; background: var(--paper); border: 1px solid var(--border); border-radius: 16px }
-.panel h2 { font-size: 1.15rem }
+.panel h2 { font-size: 1.25rem }
 .panel section { padding: 0.9rem 1rem; border-top: 1px solid var(--border); outline: none }
 .panel-body { flex: 1; overflow-y: auto }
 
@@ -31,7 +31,7 @@
 .steps { margin: 0 -0.5rem; padding: 0; list-style: none }
 .step { display: grid; grid-template-columns: auto minmax(0, 1fr) auto; align-items: start; gap: 0.3rem 0.65rem; margin: 0; padding: 0.55rem 0.5rem; border-radius: var(--radius) }
 .step.current { background: color-mix(in srgb, var(--spotlight) 16%, transparent) }
-.step h3 { font: 600 0.9rem / 1.35 var(--font-sans); letter-spacing: 0 }
+.step h3 { margin: 0; font: 600 0.9rem / 1.35 var(--font-sans); letter-spacing: 0 }
 .step textarea { grid-column: 2 / -1; min-height: 0; padding: 0.35rem 0.55rem; resize: none; border-color: var(--border); box-shadow: none }
 .step-number { display: grid; place-items: center; width: 1.7rem; height: 1.7rem; margin-top: 0.25rem; font-weight: 700; color: var(--wall); background: var(--fate); border-radius: 50% }
 .outcome { margin: 0; font-size: 0.85rem; color: var(--muted-foreground) }

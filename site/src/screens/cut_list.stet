@@ -1,10 +1,9 @@
 // The cuts in the order in which they're made, each with its piece and the owner's note.
 import icons { Icon }
-import ../drawing/plant_drawing { fate_of }
 import ../rules/guide { Step }
 import ../rules/plant { NodeId }
 import ../session
-import ../wording
+import ./step_parts { StepHeading }
 
 pub view CutList(edit aim: NodeId?) {
   <section class="cuts" aria-labelledby="cuts" tabindex="-1">
@@ -62,16 +61,4 @@ view CutRow(step: Step, edit aim: NodeId?) {
       on.blur={session.end_gesture()}
     ></textarea>
   </li>
-}
-
-pub view StepHeading(step: Step) {
-  <span class="step-number fate-{fate_of(step).name}">{step.number}</span>
-  <div>
-    <h3>{session.specimen.locate(step.cut)}</h3>
-    <p class="outcome">
-      "{wording.counts(step.tally)}. "
-      <strong class="fate-{fate_of(step).name}">"{wording.verdict(step, session.wanted)}."</strong>
-      if step.pot is some(pot) { " Pot {pot}." }
-    </p>
-  </div>
 }

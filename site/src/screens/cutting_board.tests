@@ -5,15 +5,17 @@ with test_tabs
 test "a click cuts a stem, and another mends it" {
   tab = open_tab("/")
   tab.click("Stem J, where it leaves stem C")
-  expect (tab.count(css(".cut-mark")), tab.count(css(".fate-cutting .node"))) == (6, 12)
+  expect (tab.count(css(".stage .cut-mark")), tab.count(css(".stage .fate-cutting .node")))
+    == (6, 12)
   tab.click("Stem J, where it leaves stem C")
-  expect (tab.count(css(".cut-mark")), tab.count(css(".fate-cutting .node"))) == (5, 9)
+  expect (tab.count(css(".stage .cut-mark")), tab.count(css(".stage .fate-cutting .node")))
+    == (5, 9)
 }
 
 test "a double click makes one cut" {
   tab = open_tab("/")
   tab.double_click("Stem J, where it leaves stem C")
-  expect tab.count(css(".cut-mark")) == 6
+  expect tab.count(css(".stage .cut-mark")) == 6
 }
 
 test "pointing at a stem shows what a cut there would take, up to the other cuts" {
@@ -21,7 +23,7 @@ test "pointing at a stem shows what a cut there would take, up to the other cuts
   tab.hover("Stem B, just above the soil")
   expect tab.texts(css(".caption"))
     == ["Cut here: 7 nodes, 6 leaves. Could root. The parent would keep 14 leaves."]
-  expect (tab.count(css(".halo.lit")), tab.count(css(".cut-mark"))) == (7, 5)
+  expect (tab.count(css(".stage .halo.lit")), tab.count(css(".stage .cut-mark"))) == (7, 5)
 
   tab.click("Stem B, just above the soil")
   tab.hover("Stem C, just above the soil")

@@ -7,7 +7,8 @@ test "another species or size starts uncut, and keeps the requirements" {
   tab.type("Cuttings to a pot", "5")
   tab.type("Species", "Coleus")
   tab.type("Size", "Young")
-  expect (tab.count(css(".species-coleus .node")), tab.count(css(".leaf"))) == (18, 32)
+  expect (tab.count(css(".stage .species-coleus .node")), tab.count(css(".stage .leaf")))
+    == (18, 32)
   expect tab.texts(css(".summary dd")) == ["0", "0", "0", "32 of 32"]
   expect tab.value("Cuttings to a pot") == "5"
 }
@@ -17,10 +18,10 @@ test "Undo brings back the last plant with its cuts" {
   first_stem = tab.attribute("Stem A, just above the soil", "d")
   tab.click("Grow another")
   expect tab.attribute("Stem A, just above the soil", "d") != first_stem
-  expect tab.count(css(".cut-mark")) == 0
+  expect tab.count(css(".stage .cut-mark")) == 0
   tab.click("Undo")
   expect tab.attribute("Stem A, just above the soil", "d") == first_stem
-  expect tab.count(css(".cut-mark")) == 5
+  expect tab.count(css(".stage .cut-mark")) == 5
 }
 
 test "a stem that's pointed at is forgotten when the plant changes under it" {

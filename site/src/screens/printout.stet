@@ -1,0 +1,79 @@
+// The cutting guide as it's printed, to take to the potting bench.
+import icons { Icon }
+import ../drawing/labels { CutMark, StemLetters }
+import ../drawing/plant_drawing { PlantDrawing }
+import ../drawing/scene
+import ../session
+import ../wording
+import ./step_parts { Note, StepHeading }
+import ./ledger { Ledger }
+import ./summary { ParentWarning }
+
+pub view Printout() {
+  <article class="printout">
+    <header>
+      <hgroup>
+        <h2>"Cutting guide: {session.stock.title()}"</h2>
+        <p><i>{session.stock.species.latin}</i>", {session.stock.age.name}"</p>
+      </hgroup>
+      <button class="primary" on.click={Window.print()}><Icon name={icons.printer}/>"Print"</button>
+    </header>
+    <ParentWarning/>
+    <div class="overview">
+      <Diagram/>
+      <Expectations/>
+    </div>
+    <Instructions/>
+  </article>
+}
+
+view Diagram() {
+  live layout = scene.pulled_apart(session.specimen, session.guide)
+
+  <svg
+    viewBox="0 0 {scene.width} {scene.height}"
+    role="img"
+    aria-label="The plant, with its cuts numbered"
+  >
+    <PlantDrawing specimen={session.specimen} layout={@layout} made={session.guide.steps}/>
+    <StemLetters specimen={session.specimen} layout={@layout}/>
+    for step in session.guide.steps {
+      <CutMark specimen={session.specimen} layout={@layout} step={step}/>
+    }
+  </svg>
+}
+
+view Expectations() {
+  (guide, wanted) = (session.guide, session.wanted)
+
+  <div class="expectations">
+    <p class="pots">"Expect " <strong>{guide.pots.with_noun("pot", "pots")}</strong></p>
+    <p>"{wording.cuttings(guide.cuttings)}, up to {wanted.per_pot} to a pot."</p>
+    <Ledger plant={session.specimen.plant} guide={guide}/>
+    <p class="muted">
+      "A cutting needs at least {wording.nodes(wanted.min_nodes)} and {wording.leaves(wanted.min_leaves)}. "
+      "The parent needs {wording.leaves(wanted.parent_leaves)}."
+    </p>
+  </div>
+}
+
+view Instructions() {
+  if session.guide.steps.is_empty() {
+    <p class="empty">"No cuts are marked on this plant yet."</p>
+    return
+  }
+
+  <p class="method">
+    <strong>"Cut in this order, from the tips inward, "</strong>
+    "with clean, sharp scissors. Nodes are the pale dots, and are counted from the base of each lettered stem."
+  </p>
+  <ol class="steps">
+    for step in session.guide.steps {
+      <li class="step">
+        <StepHeading step={step}/>
+        <span class="tick-box"></span>
+        <Note text={session.lesson.note_on(step.cut)}/>
+      </li>
+    }
+  </ol>
+}

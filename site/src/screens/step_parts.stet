@@ -1,0 +1,21 @@
+// How one cut is described, on every screen and on paper.
+import ../drawing/plant_drawing { fate_of }
+import ../rules/guide { Step }
+import ../session
+import ../wording
+
+pub view StepHeading(step: Step) {
+  <span class="step-number fate-{fate_of(step).name}">{step.number}</span>
+  <div>
+    <h3>{session.specimen.locate(step.cut)}</h3>
+    <p class="outcome">
+      "{wording.counts(step.tally)}. "
+      <strong class="fate-{fate_of(step).name}">"{wording.verdict(step, session.wanted)}."</strong>
+      if step.pot is some(pot) { " Pot {pot}." }
+    </p>
+  </div>
+}
+
+pub view Note(text: Str) {
+  if not text.is_blank() { <p class="note">{text.trim()}</p> }
+}
