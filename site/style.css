@@ -2,6 +2,7 @@
 @import "./styles/frame.css";
 @import "./styles/panel.css";
 @import "./styles/drawing.css";
+@import "./styles/rehearsal.css";
 @import "./styles/printout.css";
 
 @palette { color: #2c6a48; gray: warm }

@@ -5,10 +5,12 @@ import widgets/toasts
 import widgets/tooltips
 import ./screens/marking { Marking }
 import ./screens/printout { Printout }
+import ./screens/rehearsal { Rehearsal }
 import ./session
 
 table Screen | label: Str {
   marking    | "Mark the cuts"
+  rehearsal  | "Rehearse"
   guide      | "Cutting guide"
 }
 
@@ -50,6 +52,7 @@ view Page() {
     <main>
       <tabs.Panel id="screens">
         if @screen == :marking { <Marking/> }
+        if @screen == :rehearsal { <Rehearsal/> }
         // The guide is always drawn, so that the browser's own Print gives it from any screen.
         <div class.paper-only={@screen != :guide}><Printout/></div>
       </tabs.Panel>

@@ -102,7 +102,8 @@ fn leaves_kept(habit: Habit, height: Int, edit rng: Rng) -> LeafCount {
 }
 
 fn add_leaves(edit grown: Specimen, id: NodeId, habit: Habit, edit rng: Rng) {
-  (size, spread) = if grown.is_tip(id) { (0.78, 46.0) } else { (1.0, 72.0) }
+  is_tip = grown.next_on_shoot(id) is none
+  (size, spread) = if is_tip { (0.78, 46.0) } else { (1.0, 72.0) }
   for index in 0..grown.plant.nodes[id].leaves {
     joint = grown.joints[id]
     side = if (joint.place + index) % 2 == 0 { 1.0 } else { -1.0 }

@@ -85,3 +85,12 @@ pub fn Species.habit(self) -> Habit {
     }
   }
 }
+
+pub fn Species.advice(self) -> Text {
+  match self {
+    :pothos => "Bury the lowest node, and keep the mix moist. The sap can irritate skin."
+    :coleus => "The soft stems wilt fast, so pot them at once and keep them out of the sun."
+    :zebrina => "The stems snap easily at the nodes, so handle them gently."
+    :jade => "Let the cut ends dry for a few days before potting, or they may rot."
+  }
+}

@@ -19,9 +19,9 @@ pub fn Joint.middle_of(self, leaf: Leaf) -> Point {
   @stem.end.toward(leaf.heading, leaf.stalk + leaf.blade / 2.0)
 }
 
-pub fn Specimen.is_tip(self, id: NodeId) -> Bool {
+pub fn Specimen.next_on_shoot(self, id: NodeId) -> NodeId? {
   joint = @joints[id]
-  not @joints.any(other => other.shoot == joint.shoot and other.place > joint.place)
+  @joints.find_where(other => other.shoot == joint.shoot and other.place == joint.place + 1)
 }
 
 // Says in words where a cut is. No two of a plant's cuts have the same words.

@@ -1,0 +1,135 @@
+// A dry run for new staff, which goes through the guide one cut at a time.
+import icons { Icon }
+import ../drawing/bench
+import ../drawing/furniture { Furniture }
+import ../drawing/labels { CutMark, StemLetters }
+import ../drawing/plant_drawing { PlantDrawing, Table }
+import ../drawing/scene
+import ../session
+import ../wording
+import ./step_parts { Note, StepHeading }
+import ./summary { ParentWarning }
+
+pub view Rehearsal() {
+  var position: Size = 0
+  live steps = session.guide.steps
+
+  // Another tab may have removed some cuts.
+  live made = min(@position, @steps.size)
+  live is_done = @made == @steps.size
+
+  <div class="workspace">
+    <section class="stage" aria-label="Potting bench">
+      <Bench made={@made}/>
+      <Progress made={@made}/>
+    </section>
+    <div class="panel rehearsal">
+      <div class="playback">
+        <button disabled={@made == 0} on.click={@position = max(@made, 1) - 1}>"Back"</button>
+        <button class="primary" disabled={@is_done} on.click={@position = @made + 1}>
+          <Icon name={icons.scissors}/>
+          if @is_done { "No cuts left" } else { "Make cut {@made + 1}" }
+        </button>
+        <button
+          disabled={@steps.is_empty()}
+          on.click={@position = if @is_done { 0 } else { @steps.size }}
+        >
+          if @is_done { "Start over" } else { "Make all" }
+        </button>
+      </div>
+      <ParentWarning/>
+      <div class="panel-body">
+        <section aria-live="polite"><NextUp made={@made}/></section>
+        <Primer/>
+      </div>
+    </div>
+  </div>
+}
+
+view Bench(made: Size) {
+  live layout = bench.after_cuts(session.specimen, session.guide, made)
+  live steps = session.guide.steps
+
+  <div class="picture bench">
+    <svg
+      viewBox="0 0 {scene.width} {scene.height}"
+      role="img"
+      aria-label="The plant, the pots and the compost"
+    >
+      <Table/>
+      <PlantDrawing
+        specimen={session.specimen}
+        layout={@layout}
+        made={@steps[..made]}
+        lit={@steps.get(made)?.nodes else []}
+      />
+      <StemLetters
+        specimen={session.specimen}
+        layout={@layout}
+        gone={@steps[..made].flat_map(step => step.nodes)}
+      />
+      <Furniture pots={session.guide.pots} made={@steps[..made]}/>
+      for step in @steps[made..] {
+        <CutMark
+          specimen={session.specimen}
+          layout={@layout}
+          step={step}
+          class.later={step.number > made + 1}
+        />
+      }
+    </svg>
+  </div>
+}
+
+view Progress(made: Size) {
+  steps = session.guide.steps
+  potted = steps[..made].count(step => step.pot is not none)
+  still_on = session.guide.parent.leaves + steps[made..].sum(step => step.tally.leaves)
+
+  <p class="caption">
+    "{wording.cuttings(potted)} potted, {(made - potted).with_noun("piece", "pieces")} in the compost, "
+    "{wording.leaves(still_on)} on the plant."
+  </p>
+}
+
+view NextUp(made: Size) {
+  guide = session.guide
+
+  if guide.steps.get(made) is some(step) {
+    <h2>"Cut {step.number} of {guide.steps.size}"</h2>
+    <div class="step current">
+      <StepHeading step={step}/>
+      <Note text={session.lesson.note_on(step.cut)}/>
+    </div>
+  } else if made == 0 {
+    <p class="empty">"There's nothing to rehearse yet. Mark some cuts first."</p>
+  } else {
+    <h2>"That's every cut"</h2>
+    <p class="result">
+      "You have {wording.cuttings(guide.cuttings)} in {guide.pots.with_noun("pot", "pots")}. "
+      "The parent keeps {wording.nodes(guide.parent.nodes)} and {wording.leaves(guide.parent.leaves)}."
+    </p>
+  }
+}
+
+view Primer() {
+  <section>
+    <h2>"What to look for"</h2>
+    <dl class="primer">
+      <dt>"Count the nodes"</dt>
+      <dd>
+        "They're the joints that new growth comes from, drawn as pale dots. A cutting needs {session.wanted.min_nodes}."
+      </dd>
+      <dt>"Start at the tips"</dt>
+      <dd>
+        "Work inward, and each stem is still on the plant, the right way up, when you come to cut it."
+      </dd>
+      <dt>"Spare the parent"</dt>
+      <dd>
+        "Its leaves feed it while it grows back. This one needs {session.wanted.parent_leaves}."
+      </dd>
+      <dt>{session.stock.species.label}</dt>
+      <dd>{session.stock.species.advice()}</dd>
+    </dl>
+  </section>
+}

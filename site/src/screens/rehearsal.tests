@@ -1,0 +1,43 @@
+import test_tabs { BrowserTab, css, open_tab, role }
+
+with test_tabs
+
+fn progress(tab: BrowserTab) -> Text { tab.texts(css(".caption")).join("") }
+
+test "the cuts are made one at a time, each with its note" {
+  tab = open_tab("/")
+  tab.click("Rehearse")
+  expect progress(tab) == "0 cuttings potted, 0 pieces in the compost, 30 leaves on the plant."
+  expect tab.texts(css(".nursery-pot")) == ["Pot 1", "Pot 2"] and tab.is_disabled("Back")
+
+  for number in 1..=3 { tab.click("Make cut {number}") }
+  expect progress(tab) == "3 cuttings potted, 0 pieces in the compost, 24 leaves on the plant."
+  expect tab.texts(css(".planted")) == ["Pot 1"] and tab.texts(css(".cut-mark")) == ["4", "5"]
+  expect tab.is_visible("Cut 4 of 5") and tab.has_text(css(".rehearsal .note"), "getting leggy")
+  expect tab.count(css(".halo.lit")) == 3
+  expect tab.texts(css(".stem-letter")).sorted().join("") == "ABCDEFGHJK"
+
+  tab.click("Back")
+  expect progress(tab) == "2 cuttings potted, 0 pieces in the compost, 26 leaves on the plant."
+}
+
+test "the end agrees with the guide, and it can be started over" {
+  tab = open_tab("/")
+  tab.type("Leaves the parent needs", "21")
+  tab.click("Rehearse")
+  tab.click("Make all")
+  expect progress(tab) == "4 cuttings potted, 1 piece in the compost, 20 leaves on the plant."
+  expect tab.is_visible("You have 4 cuttings in 2 pots. The parent keeps 22 nodes and 20 leaves.")
+  expect tab.is_disabled("No cuts left") and tab.is_visible(role(:alert))
+  tab.click("Start over")
+  expect tab.is_visible("Cut 1 of 5")
+}
+
+test "it copes when another tab clears the cuts midway" {
+  (staff, owner) = (open_tab("/"), open_tab("/"))
+  staff.click("Rehearse")
+  staff.click("Make all")
+  owner.type("Size", "Young")
+  expect staff.is_visible("There's nothing to rehearse yet. Mark some cuts first.")
+  expect staff.count(css(".stage .fate-parent .node")) == 18
+}
