@@ -7,6 +7,7 @@ import ./screens/marking { Marking }
 import ./screens/printout { Printout }
 import ./screens/rehearsal { Rehearsal }
 import ./session
+import ./sharing { LinkOpener }
 
 table Screen | label: Str {
   marking    | "Mark the cuts"
@@ -57,6 +58,7 @@ view Page() {
         <div class.paper-only={@screen != :guide}><Printout/></div>
       </tabs.Panel>
     </main>
+    <LinkOpener/>
     <toasts.ToastList/>
     <tooltips.Tooltips/>
   </div>

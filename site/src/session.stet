@@ -100,3 +100,5 @@ pub fn grow_another() {
   other_seed = (@stock.seed + 1 + Random.below(seed_count - 1)) % seed_count
   replant(Stock { ..@stock, seed: other_seed })
 }
+
+pub fn open(shared: Lesson) { change(it => it = shared) }

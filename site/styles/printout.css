@@ -1,7 +1,8 @@
 /* The cutting guide, on the screen and on paper. */
 
 .printout { max-width: 58rem; margin: auto; padding: clamp(1rem, 4vw, 2.5rem); background: var(--paper); border: 1px solid var(--border); border-radius: 4px; box-shadow: 0 6px 24px #3a2a1014 }
-.printout > header { display: flex; align-items: start; justify-content: space-between; gap: 1rem; padding-bottom: 0.75rem; border-bottom: 2px solid }
+.printout > header { display: flex; flex-wrap: wrap; align-items: start; gap: 0.5rem; padding-bottom: 0.75rem; border-bottom: 2px solid }
+.printout hgroup { flex: 1 1 18rem }
 .printout h2 { font-size: 1.6rem; line-height: 1.2 }
 .printout .parent-warning { margin-top: 0.75rem; border: 2px solid var(--alarm) }
 

@@ -4,6 +4,7 @@ import ../drawing/labels { CutMark, StemLetters }
 import ../drawing/plant_drawing { PlantDrawing }
 import ../drawing/scene
 import ../session
+import ../sharing
 import ../wording
 import ./step_parts { Note, StepHeading }
 import ./ledger { Ledger }
@@ -16,6 +17,7 @@ pub view Printout() {
         <h2>"Cutting guide: {session.stock.title()}"</h2>
         <p><i>{session.stock.species.latin}</i>", {session.stock.age.name}"</p>
       </hgroup>
+      <button on.click={sharing.copy_link()}><Icon name={icons.link}/>"Copy link"</button>
       <button class="primary" on.click={Window.print()}><Icon name={icons.printer}/>"Print"</button>
     </header>
     <ParentWarning/>
