@@ -34,3 +34,13 @@ test "no two cuts are described in the same words" (stock: Stock) {
 test "a seed whose first try has no side shoot still gives a branching plant" {
   expect has_side_shoot(grow(Stock { species: :pothos, age: :young, seed: 19 }))
 }
+
+// Saved lessons and links hold only a seed. If this fails, their cuts would land on other stems.
+test "seeds grow the plants that they always have" {
+  fingerprints = Species.all.map(kind => {
+    plant = grow(Stock { species: kind, age: :overgrown, seed: 2027 }).plant
+    plant.ids().sum(id => id * (plant.height(id) + 10 * plant.nodes[id].leaves))
+  })
+
+  expect fingerprints == [19030, 30696, 18293, 31685]
+}

@@ -1,4 +1,4 @@
-import test_tabs { css, open_tab }
+import test_tabs { css, open_tab, wait }
 
 with test_tabs
 
@@ -42,4 +42,18 @@ test "the arrow keys climb the plant, and Enter cuts" {
   expect tab.is_focused("Stem B, between nodes 1 and 2")
   tab.press("enter")
   expect tab.attribute("Stem B, between nodes 1 and 2", "aria-pressed") == "true"
+}
+
+test "a tap cuts a stem, but a drag to move the zoomed picture doesn't" {
+  tab = open_tab("/")
+  tab.tap("Stem J, where it leaves stem C")
+  expect tab.count(css(".stage .cut-mark")) == 6
+
+  tab.click("Zoom in")
+  wait(1s)
+  tab.hover("Stem G, where it leaves stem C")
+  tab.pointer_down()
+  tab.point_at("Stem G, where it leaves stem C", 60.0, 60.0)
+  tab.pointer_up()
+  expect tab.count(css(".stage .cut-mark")) == 6
 }
