@@ -26,4 +26,8 @@
 .fate-parent { --fate: var(--parent) }
 
 body { background: var(--page) }
-h2 { margin: 0; font-family: var(--font-heading) }
+h2 { font-family: var(--font-heading) }
+
+@media print {
+  :root { color-scheme: light; --page: white; --paper: white; --wall: white; background: white }
+}

@@ -14,7 +14,8 @@
 .flame { fill: var(--flame) }
 .vein { fill: none; stroke: var(--edge); stroke-width: 2; stroke-linecap: round }
 .stalk { stroke: var(--stem); stroke-width: 3.2; stroke-linecap: round }
-.stem { fill: none; stroke: var(--stem); stroke-linecap: round }
+.stem { fill: none; stroke: var(--stem) }
+.stem.uncut { stroke-linecap: round }
 .node { fill: #fff8dc; stroke: color-mix(in oklab, var(--stem), black 40%); stroke-width: 2.2 }
 
 /* Waste is drawn withered. */
@@ -27,10 +28,10 @@
 .plant .halo.lit { fill: var(--spotlight) }
 
 svg text { text-anchor: middle; dominant-baseline: central; user-select: none }
-.stem-letter { font: italic 19px var(--font-heading); fill: var(--ink); stroke: var(--wall); stroke-width: 4; stroke-linejoin: round; paint-order: stroke }
+.stem-letter { font: italic calc(19px * var(--label-size, 1)) var(--font-heading); fill: var(--ink); stroke: var(--wall); stroke-width: 4; stroke-linejoin: round; paint-order: stroke }
 .cut-mark line { stroke: var(--fate); stroke-width: 2.5; stroke-dasharray: 5 3 }
-.cut-mark circle { fill: var(--fate); stroke: var(--wall); stroke-width: 2 }
-.cut-mark text { fill: var(--wall); font-size: 16px; font-weight: 700 }
+.cut-mark circle { r: calc(14px * var(--label-size, 1)); fill: var(--fate); stroke: var(--wall); stroke-width: 2 }
+.cut-mark text { fill: var(--wall); font-size: calc(16px * var(--label-size, 1)); font-weight: 700 }
 
 .table { fill: light-dark(#e9dcc0, #37322a) }
 .shadow { fill: #3a2a1026 }

@@ -28,6 +28,15 @@ strong[class*="fate-"] { color: var(--fate) }
 .cut-mark line { pointer-events: none }
 .aim { stroke: var(--ink); stroke-width: 2.5; stroke-dasharray: 5 3; pointer-events: none }
 
+@media screen and (max-width: 36rem) {
+  .app { padding-inline: 0.6rem }
+  [role="tablist"], [role="tab"] { flex: 1 1 auto; justify-content: center }
+  .workspace { gap: 0.6rem }
+
+  /* The extra height keeps the zoom buttons off the plant. */
+  .picture { --label-size: 1.5; aspect-ratio: 1.05 }
+}
+
 @media screen and (min-width: 60rem) {
   .workspace { grid-template: minmax(0, 1fr) / minmax(0, 1fr) 25rem; height: max(32rem, 100dvh - 6.5rem) }
   .picture { flex: 1; min-height: 0; aspect-ratio: auto }

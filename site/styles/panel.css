@@ -1,7 +1,7 @@
 /* The figures, the requirements and the list of cuts. */
 
 .panel { display: flex; flex-direction: column; overflow: hidden; background: var(--paper); border: 1px solid var(--border); border-radius: 16px }
-.panel h2 { font-size: 1.25rem }
+.panel h2 { margin: 0; font-size: 1.25rem }
 .panel section { padding: 0.9rem 1rem; border-top: 1px solid var(--border); outline: none }
 .panel-body { flex: 1; overflow-y: auto }
 

@@ -6,14 +6,12 @@
 .printout h2 { font-size: 1.6rem; line-height: 1.2 }
 .printout .parent-warning { margin-top: 0.75rem; border: 2px solid var(--alarm) }
 
-.overview { display: flex; flex-wrap: wrap; align-items: center; gap: 0 1rem; margin: 0.5rem 0 }
+.overview { display: flex; flex-wrap: wrap; align-items: center; gap: 0 1rem; margin: 1.25rem 0 0.5rem }
 .overview > svg { flex: 5 1 22rem; min-width: 0; overflow: visible }
 .overview .posed { transition: none }
 
 /* The drawing is smaller here, so its labels are larger. */
-.overview .cut-mark circle { r: 18px }
-.overview .cut-mark text { font-size: 22px }
-.overview .stem-letter { font-size: 25px }
+.overview > svg { --label-size: 1.35 }
 
 .expectations { display: grid; flex: 1 1 14rem; gap: 0.5rem; min-width: 0 }
 .expectations p { margin: 0 }
@@ -35,7 +33,6 @@
 
 @media print {
   @page { margin: 14mm }
-  :root { --page: white; --paper: white; --wall: white }
   .app { padding: 0 }
   .masthead, .workspace, .toasts, .printout button { display: none }
   .printout { max-width: none; padding: 0; border: none; box-shadow: none; print-color-adjust: exact }

@@ -21,14 +21,14 @@ fn fate_after(made: [Step], node: NodeId?) -> Fate {
 
 // `made` has the cuts that have been made, and the nodes in `lit` are picked out.
 pub view PlantDrawing(specimen: Specimen, layout: Scene, made: [Step], lit: [NodeId] = []) {
-  live fates = specimen.plant.ids().map(id => fate_after(made, Size(id)))
+  live fates = specimen.plant.ids().map(id => fate_after(made, id))
 
   <g class="plant species-{specimen.species.name}" aria-hidden="true">
     <Posed pose={layout.parent}><StockPot/></Posed>
     <g class="halos">
       for id, joint in specimen.joints key id {
         <Posed pose={layout.poses[id]} class="fate-{@fates[id].name}">
-          <Halo joint={joint} is_lit={lit.has(id)}/>
+          <Halo joint={joint} is_lit={lit.has(Size(id))}/>
         </Posed>
       }
     </g>
@@ -42,7 +42,12 @@ pub view PlantDrawing(specimen: Specimen, layout: Scene, made: [Step], lit: [Nod
     for id, joint in specimen.joints key id {
       fate = fate_after(made, specimen.plant.nodes[id].below)
       <Posed pose={layout.pose_below(specimen, id)} class="fate-{fate.name}">
-        <path class="stem" d={path_of(joint.stem.first_half())} stroke-width={joint.thickness}/>
+        <path
+          class="stem"
+          class.uncut={made.all(step => step.cut != id)}
+          d={path_of(joint.stem.first_half())}
+          stroke-width={joint.thickness}
+        />
       </Posed>
     }
     for id, joint in specimen.joints key id {
