@@ -64,11 +64,21 @@ pub fn Guide.new(plant: Plant, cuts: [NodeId], wanted: Requirements) -> Guide {
     }
   }
 
+  // No pot is left empty, or given more cuttings than it holds.
+  claim every pot in 1..=result.pots {
+    1 <= result.steps.count(step => step.pot == pot) <= wanted.per_pot
+  }
+
   claim result.is_parent_short == (result.parent.leaves < wanted.parent_leaves)
 
   division = divide(plant, cuts)
   var steps = List<Step>(), cuttings: Size = 0
   for at, piece in division.pieces {
+    invariant every number in 1..=division.pieces.size {
+      steps.count(step => step.pot == number)
+        == max(0, min(cuttings - (number - 1) * wanted.per_pot, wanted.per_pot))
+    }
+
     tally = tally_of(plant, piece.nodes)
     verdict = wanted.judge(tally)
     if verdict == :cutting { cuttings += 1 }
