@@ -29,12 +29,7 @@ pub fn Plant.ids(self) -> List<NodeId> {
   claim leaves_among(self, result) == @nodes.sum(node => node.leaves)
 
   var ids = List<NodeId>()
-  for id in 0..@nodes.size {
-    invariant ids == range_list(0, id)
-    invariant leaves_among(self, ids) == @nodes[..id].sum(node => node.leaves)
-
-    ids.push(id)
-  }
+  for id in 0..@nodes.size { ids.push(id) }
 
   ids
 }
