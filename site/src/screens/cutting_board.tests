@@ -1,4 +1,4 @@
-import test_tabs { css, open_tab, wait }
+import test_tabs { css, open_tab, role, wait }
 
 with test_tabs
 
@@ -56,4 +56,29 @@ test "a tap cuts a stem, but a drag to move the zoomed picture doesn't" {
   tab.point_at("Stem G, where it leaves stem C", 60.0, 60.0)
   tab.pointer_up()
   expect tab.count(css(".stage .cut-mark")) == 6
+}
+
+test "each number is drawn on the stem that the list names" {
+  tab = open_tab("/")
+  places = tab.texts(css(".cuts .step h3"))
+  lines = tab.bounding_boxes(css(".stage .cut-mark line"))
+  expect places.size == 5
+  for at, place in places {
+    expect lines[at].overlaps(tab.bounding_box(role(:button, place)))
+  }
+}
+
+test "each stem's letter is nearer to its own tip than to the next stem's" {
+  tab = open_tab("/")
+  tips = [
+    "Stem B, between nodes 6 and 7",
+    "Stem A, between nodes 2 and 3",
+    "Stem C, between nodes 5 and 6",
+  ]
+  for at, name in ["B", "A", "C"] {
+    letter = tab.bounding_box(css(".stage .stem-letter", text: name))
+    (own, other) = (tab.bounding_box(tips[at]), tab.bounding_box(tips[(at + 1) % 3]))
+    expect (letter.x - own.x).hypot(letter.y - own.y)
+      < (letter.x - other.x).hypot(letter.y - other.y)
+  }
 }

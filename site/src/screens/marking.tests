@@ -96,3 +96,9 @@ test "suggestions add cuttings, keep the owner's notes and stop at the parent's 
   tab.click("Undo")
   expect figures(tab) == ["4", "2", "1", "20 of 30"]
 }
+
+test "pointing at a row picks out its piece in the drawing" {
+  tab = open_tab("/")
+  tab.hover("Note on cut 4")
+  expect tab.count(css(".fate-cutting .halo.lit")) == 3 and tab.has_text(css(".caption"), "Cut 4:")
+}

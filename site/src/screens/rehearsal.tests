@@ -1,4 +1,4 @@
-import test_tabs { BrowserTab, css, open_tab, role }
+import test_tabs { BrowserTab, css, open_tab, role, wait }
 
 with test_tabs
 
@@ -40,4 +40,23 @@ test "it copes when another tab clears the cuts midway" {
   owner.type("Size", "Young")
   expect staff.is_visible("There's nothing to rehearse yet. Mark some cuts first.")
   expect staff.count(css(".stage .fate-parent .node")) == 18
+}
+
+test "the cuttings end up standing in their pots, and the waste in the compost" {
+  tab = open_tab("/")
+  tab.click("Rehearse")
+  tab.click("Make all")
+  wait(3s)
+  stems = tab.bounding_boxes(css(".bench .fate-cutting .stem"))
+  pots = tab.bounding_boxes(css(".nursery-pot"))
+  expect pots.map(pot => stems.count(stem => stem.overlaps(pot))) == [3, 1]
+  expect tab.bounding_box(css(".bench .fate-waste .stem")).overlaps(tab.bounding_box(css(".tub")))
+}
+
+test "the advice gives the owner's own numbers" {
+  tab = open_tab("/")
+  tab.type("Nodes a cutting needs", "3")
+  tab.click("Rehearse")
+  expect tab.has_text(css(".primer"), "A cutting needs 3.")
+  expect tab.has_text(css(".primer"), "This one needs 12.")
 }
