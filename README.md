@@ -25,7 +25,7 @@ These are proved for every plant, set of cuts and requirements, in site/src/rule
 - The number of pots is the fewest that hold the cuttings. Every cutting has a pot, and none is empty or overfull.
 - Suggestions keep your cuts, add one cutting for each new cut, and never leave the parent short of leaves. That holds because each one is tried against those rules before it's kept. They aren't always the most that the plant could give.
 
-The proofs are about what those functions return. They don't show that the page never panics.
+The rule about order rests on two small definitions, `Plant.height` and `Plant.carries`, which have their own tests. The proofs are about what those functions return. They don't show that the page never panics.
 
 These are only tested.
 
