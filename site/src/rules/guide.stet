@@ -51,6 +51,16 @@ pub fn Guide.new(plant: Plant, cuts: [NodeId], wanted: Requirements) -> Guide {
       == (step.tally.nodes >= wanted.min_nodes and step.tally.leaves >= wanted.min_leaves)
   }
 
+  // The reason that's given for waste is true, and a lack of nodes is named before one of leaves.
+  claim every step in result.steps {
+    match step.verdict {
+      :cutting => true
+      :too_few_nodes => step.nodes.size < wanted.min_nodes
+      :too_few_leaves =>
+        step.nodes.size >= wanted.min_nodes and leaves_among(plant, step.nodes) < wanted.min_leaves
+    }
+  }
+
   claim result.cuttings == result.steps.count(step => step.verdict == :cutting)
   claim (result.pots - 1) * wanted.per_pot < result.cuttings <= result.pots * wanted.per_pot
 
@@ -67,6 +77,18 @@ pub fn Guide.new(plant: Plant, cuts: [NodeId], wanted: Requirements) -> Guide {
   // No pot is left empty, or given more cuttings than it holds.
   claim every pot in 1..=result.pots {
     1 <= result.steps.count(step => step.pot == pot) <= wanted.per_pot
+  }
+
+  // Waste is never potted, whatever it lacks.
+  claim every step in result.steps { (step.pot is none) == (step.verdict != :cutting) }
+
+  // Pots fill in cutting order: by the time that a cutting goes in one, those before it are full.
+  claim every at in 0..result.steps.size {
+    if result.steps[at].pot is some(pot) {
+      every earlier in 1..pot {
+        result.steps[..at].count(step => step.pot == earlier) == wanted.per_pot
+      }
+    }
   }
 
   claim result.is_parent_short == (result.parent.leaves < wanted.parent_leaves)

@@ -24,6 +24,15 @@ test "pots are filled in order, and one that's part full still counts" {
   expect guide.pots == 2
 }
 
+test "a piece that lacks leaves isn't potted, though a pot has room for it" {
+  guide = Guide(forked_plant(), [0, 2, 5], Requirements { ..wanted, per_pot: 3 })
+  expect guide.steps.map(step => step.pot) == [1, 1, none]
+}
+
+test "a piece that lacks both nodes and leaves is said to lack nodes" {
+  expect Guide(forked_plant(), [7], wanted).steps[0].verdict == :too_few_nodes
+}
+
 test "the warning begins one leaf below what the parent has to keep" {
   expect not Guide(forked_plant(), [2, 5], wanted).is_parent_short
   expect Guide(forked_plant(), [1], wanted).is_parent_short
