@@ -19,10 +19,11 @@ The browser keeps one plant at a time, so copy its link if you want to come back
 These are proved for every plant, set of cuts and requirements, in site/src/rules/.
 
 - Every node, with its leaves, is in exactly one piece or in the parent, and the counts add up to the whole plant's. A node goes with the nearest cut below it, or stays with the parent if there's none.
-- A piece is a cutting just when it has enough nodes and enough leaves. One with too few nodes is never counted as a cutting or given a pot.
+- A piece is a cutting just when it has enough nodes and enough leaves. Any other is waste, and is never given a pot. The reason given is true: too few nodes, or else too few leaves.
 - The cuts are numbered from the tips inward: one with more nodes between it and the soil comes first. No cut is on a piece that has already come off.
+- Of two cuts at the same height, the one whose node grew first comes first. So the same cuts get the same numbers, in whatever order they were marked.
 - The guide is flagged for a warning just when the parent keeps fewer leaves than you asked for.
-- The number of pots is the fewest that hold the cuttings. Every cutting has a pot, and none is empty or overfull.
+- The number of pots is the fewest that hold the cuttings. Every cutting has a pot, and none is empty or overfull. They fill in cutting order, each before the next is begun.
 - Suggestions keep your cuts, add one cutting for each new cut, and never leave the parent short of leaves. That holds because each one is tried against those rules before it's kept. They aren't always the most that the plant could give.
 
 The rule about order rests on two small definitions, `Plant.height` and `Plant.carries`, which have their own tests. The proofs are about what those functions return. They don't show that the page never panics.

@@ -6,6 +6,14 @@ pub data Piece { cut: NodeId, nodes: List<NodeId> }
 // The pieces are in the order in which they're cut off, and `parent` is what stays in the pot.
 pub data Division { pieces: List<Piece>, parent: List<NodeId> }
 
+// The higher of two cuts is made first, and of two at one height, the one whose node grew first.
+pub spec fn comes_before(plant: Plant, cut: NodeId, other: NodeId) -> Bool {
+  if cut >= plant.nodes.size or other >= plant.nodes.size { return false }
+
+  plant.height(cut) > plant.height(other)
+    or (plant.height(cut) == plant.height(other) and cut < other)
+}
+
 // Cuts that miss the plant are left out, and one that's given twice is made once.
 fn tips_first(plant: Plant, cuts: [NodeId]) -> List<NodeId> {
   claim every id in result { id < plant.nodes.size and cuts.has(id) }
@@ -14,7 +22,7 @@ fn tips_first(plant: Plant, cuts: [NodeId]) -> List<NodeId> {
   }
 
   claim every later in 0..result.size {
-    every earlier in 0..later { plant.height(result[earlier]) >= plant.height(result[later]) }
+    every earlier in 0..later { comes_before(plant, result[earlier], result[later]) }
   }
 
   claim every later in 0..result.size {
@@ -72,6 +80,7 @@ pub fn divide(plant: Plant, cuts: [NodeId]) -> Division {
     == plant.nodes.sum(node => node.leaves)
 
   // Each cut gives one piece, which has the nodes from there up to the next cuts.
+  claim every piece in result.pieces { piece.cut < plant.nodes.size and cuts.has(piece.cut) }
   claim every id in 0..plant.nodes.size {
     result.pieces.count(piece => piece.cut == id) == if cuts.has(id) { 1 } else { 0 }
   }
@@ -87,6 +96,13 @@ pub fn divide(plant: Plant, cuts: [NodeId]) -> Division {
     every earlier in 0..later {
       plant.height(result.pieces[earlier].cut) >= plant.height(result.pieces[later].cut)
         and not plant.carries(result.pieces[earlier].cut, result.pieces[later].cut)
+    }
+  }
+
+  // No tie is left open.
+  claim every later in 0..result.pieces.size {
+    every earlier in 0..later {
+      comes_before(plant, result.pieces[earlier].cut, result.pieces[later].cut)
     }
   }
 
@@ -126,6 +142,26 @@ pub fn divide(plant: Plant, cuts: [NodeId]) -> Division {
   }
 
   Division { pieces, parent: attached }
+}
+
+// A printed guide and its link have the same numbers, since the order in which the cuts were
+// marked makes no difference.
+pub proof fn same_cuts_same_order(plant: Plant, cuts: [NodeId], others: [NodeId]) {
+  require every id in 0..plant.nodes.size { cuts.has(id) == others.has(id) }
+  claim divide(plant, cuts).pieces.map(piece => piece.cut)
+    == divide(plant, others).pieces.map(piece => piece.cut)
+
+  first = divide(plant, cuts).pieces.map(piece => piece.cut)
+  second = divide(plant, others).pieces.map(piece => piece.cut)
+  prove every cut in first { second.has(cut) } by {
+    prove divide(plant, others).pieces.count(piece => piece.cut == cut) == 1
+  }
+
+  prove every cut in second { first.has(cut) } by {
+    prove divide(plant, cuts).pieces.count(piece => piece.cut == cut) == 1
+  }
+
+  same_members_sorted(first, second, (cut, other) => comes_before(plant, cut, other))
 }
 
 proof fn carried_is_higher(plant: Plant, base: NodeId, id: NodeId) {

@@ -17,6 +17,11 @@ test "the cuts go from the tips inward, however they were given" {
   expect division.pieces.map(piece => piece.cut) == [4, 7, 6, 2, 1, 8]
 }
 
+test "of two cuts at one height, the one whose node grew first comes first" {
+  cuts: List<NodeId> = each([3, 6], [6, 3])
+  expect divide(forked_plant(), cuts).pieces.map(piece => piece.cut) == [3, 6]
+}
+
 test "a cut that's repeated or misses the plant changes nothing" {
   expect divide(forked_plant(), [3, 9, 3, 500]) == divide(forked_plant(), [3])
 }
