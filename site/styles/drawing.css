@@ -27,9 +27,11 @@
 .fate-parent .halo { fill: transparent }
 .plant .halo.lit { fill: var(--spotlight) }
 
+/* labeling.stet keeps room for labels up to a --label-size of 1.5. */
 svg text { text-anchor: middle; dominant-baseline: central; user-select: none }
 .stem-letter { font: italic calc(19px * var(--label-size, 1)) var(--font-heading); fill: var(--ink); stroke: var(--wall); stroke-width: 4; stroke-linejoin: round; paint-order: stroke }
-.cut-mark line { stroke: var(--fate); stroke-width: 2.5; stroke-dasharray: 5 3 }
+.letter-line { stroke: var(--ink); stroke-width: 1.2 }
+.cut-line { stroke: var(--fate); stroke-width: 2.5; stroke-dasharray: 5 3 }
 .cut-mark circle { r: calc(14px * var(--label-size, 1)); fill: var(--fate); stroke: var(--wall); stroke-width: 2 }
 .cut-mark text { fill: var(--wall); font-size: calc(16px * var(--label-size, 1)); font-weight: 700 }
 

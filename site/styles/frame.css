@@ -24,8 +24,8 @@ strong[class*="fate-"] { color: var(--fate) }
 
 .stem-button { fill: none; stroke: transparent; stroke-width: 34; outline: none; cursor: pointer; -webkit-tap-highlight-color: transparent }
 .stem-button:focus-visible { stroke: color-mix(in srgb, var(--spotlight) 55%, transparent) }
-.cut-mark.clickable { cursor: pointer }
-.cut-mark line { pointer-events: none }
+.clickable .cut-mark { cursor: pointer }
+.cut-line, .letter-line, .stem-letter { pointer-events: none }
 .aim { stroke: var(--ink); stroke-width: 2.5; stroke-dasharray: 5 3; pointer-events: none }
 
 @media screen and (max-width: 36rem) {

@@ -13,7 +13,7 @@
 
 .bench .halo:not(.lit) { fill: transparent }
 .bench .halos { opacity: 0.35 }
-.cut-mark.later { --fate: light-dark(#8b938c, #79837c) }
+:is(.cut-mark, .cut-line).later { --fate: light-dark(#8b938c, #79837c) }
 
 .playback { display: flex; gap: 0.5rem; padding: 1rem }
 .playback button { min-height: 2.75rem }

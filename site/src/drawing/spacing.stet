@@ -39,7 +39,7 @@ pub spec fn are_apart(a: Plot, b: Plot) -> Bool {
     or b.y + b.shape.half_height <= a.y - a.shape.half_height
 }
 
-// Earlier wishes choose first. Where a label has the choice, it keeps off the points in `avoided`.
+// Earlier wishes choose first. A label keeps off the points in `avoided`, unless that takes it far.
 pub fn space_out(wishes: [Wish], avoided: [Point]) -> List<Plot> {
   require wishes.size <= max_labels
 
@@ -53,7 +53,10 @@ pub fn space_out(wishes: [Wish], avoided: [Point]) -> List<Plot> {
 
   var plots = List<Plot>()
   for wish in wishes {
-    plots.push(nearby_plot(wish, plots, avoided) else spare_plot(wish.shape, plots))
+    plot = nearby_plot(wish, plots, avoided, rings: 3)
+      else nearby_plot(wish, plots, avoided: [], rings: 40)
+      else spare_plot(wish.shape, plots)
+    plots.push(plot)
   }
 
   plots
@@ -72,10 +75,10 @@ fn is_free(plot: Plot, taken: [Plot]) -> Bool {
 }
 
 // Looks in wider and wider rings around the anchor.
-fn nearby_plot(wish: Wish, taken: [Plot], avoided: [Point]) -> Plot? {
+fn nearby_plot(wish: Wish, taken: [Plot], avoided: [Point], rings: Int) -> Plot? {
   claim if result is some(plot) { plot.shape == wish.shape and is_free(plot, taken) }
 
-  for ring in 0..30 {
+  for ring in 0..rings {
     for heading in wish.headings {
       spot = wish.anchor.toward(heading, wish.distance + 10.0 * F64(ring))
       plot = Plot { x: coordinate(spot.x), y: coordinate(spot.y), shape: wish.shape }

@@ -1,6 +1,7 @@
 // The drawing on which cuts are marked, by pointer or by keyboard.
 import extra/zoomable { Zoomable }
-import ../drawing/labels { CutMark, StemLetters }
+import ../drawing/labeling { Labeling }
+import ../drawing/labels { Labels }
 import ../drawing/parts { Posed, path_of }
 import ../drawing/plant_drawing { PlantDrawing, Table, fate_of }
 import ../drawing/scene { Scene }
@@ -12,6 +13,7 @@ import ../wording
 // `aim` is the stem that the pointer or the keyboard is on.
 pub view CuttingBoard(edit aim: NodeId?) {
   live layout = scene.pulled_apart(session.specimen, session.guide)
+  live labeling = Labeling(session.specimen, @layout, session.guide.steps)
   live trial = @aim.map(id => Guide(session.specimen.plant, session.cuts + [id], session.wanted))
   live piece = if @aim is some(id) { @trial?.step_at(id) } else { none }
 
@@ -25,17 +27,8 @@ pub view CuttingBoard(edit aim: NodeId?) {
           made={session.guide.steps}
           lit={@piece?.nodes else []}
         />
-        <StemLetters specimen={session.specimen} layout={@layout}/>
         <StemButtons layout={@layout} aim={edit @aim}/>
-        for step in session.guide.steps {
-          <CutMark
-            specimen={session.specimen}
-            layout={@layout}
-            step={step}
-            class="clickable"
-            on.click={Window.focus("note-{step.cut}")}
-          />
-        }
+        <Labels labeling={@labeling} class="clickable" on.pick={Window.focus("note-{value}")}/>
       </svg>
     </Zoomable>
   </div>

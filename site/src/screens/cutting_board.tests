@@ -61,7 +61,7 @@ test "a tap cuts a stem, but a drag to move the zoomed picture doesn't" {
 test "each number is drawn on the stem that the list names" {
   tab = open_tab("/")
   places = tab.texts(css(".cuts .step h3"))
-  lines = tab.bounding_boxes(css(".stage .cut-mark line"))
+  lines = tab.bounding_boxes(css(".stage .cut-line"))
   expect places.size == 5
   for at, place in places {
     expect lines[at].overlaps(tab.bounding_box(role(:button, place)))

@@ -1,6 +1,7 @@
 // The cutting guide as it's printed, to take to the potting bench.
 import icons { Icon }
-import ../drawing/labels { CutMark, StemLetters }
+import ../drawing/labeling { Labeling }
+import ../drawing/labels { Labels }
 import ../drawing/plant_drawing { PlantDrawing }
 import ../drawing/scene
 import ../session
@@ -31,6 +32,7 @@ pub view Printout() {
 
 view Diagram() {
   live layout = scene.pulled_apart(session.specimen, session.guide)
+  live labeling = Labeling(session.specimen, @layout, session.guide.steps)
 
   <svg
     viewBox="0 0 {scene.width} {scene.height}"
@@ -38,10 +40,7 @@ view Diagram() {
     aria-label="The plant, with its cuts numbered"
   >
     <PlantDrawing specimen={session.specimen} layout={@layout} made={session.guide.steps}/>
-    <StemLetters specimen={session.specimen} layout={@layout}/>
-    for step in session.guide.steps {
-      <CutMark specimen={session.specimen} layout={@layout} step={step}/>
-    }
+    <Labels labeling={@labeling}/>
   </svg>
 }
 

@@ -2,7 +2,8 @@
 import icons { Icon }
 import ../drawing/bench
 import ../drawing/furniture { Furniture }
-import ../drawing/labels { CutMark, StemLetters }
+import ../drawing/labeling { Labeling }
+import ../drawing/labels { Labels }
 import ../drawing/plant_drawing { PlantDrawing, Table }
 import ../drawing/scene
 import ../session
@@ -49,6 +50,8 @@ pub view Rehearsal() {
 view Bench(made: Size) {
   live layout = bench.after_cuts(session.specimen, session.guide, made)
   live steps = session.guide.steps
+  live gone = @steps[..made].flat_map(step => step.nodes)
+  live labeling = Labeling(session.specimen, @layout, @steps[made..], @gone)
 
   <div class="picture bench">
     <svg
@@ -63,20 +66,8 @@ view Bench(made: Size) {
         made={@steps[..made]}
         lit={@steps.get(made)?.nodes else []}
       />
-      <StemLetters
-        specimen={session.specimen}
-        layout={@layout}
-        gone={@steps[..made].flat_map(step => step.nodes)}
-      />
       <Furniture pots={session.guide.pots} made={@steps[..made]}/>
-      for step in @steps[made..] {
-        <CutMark
-          specimen={session.specimen}
-          layout={@layout}
-          step={step}
-          class.later={step.number > made + 1}
-        />
-      }
+      <Labels labeling={@labeling} current={made + 1}/>
     </svg>
   </div>
 }

@@ -1,0 +1,64 @@
+import ../growing/growth { grow }
+import ../growing/species { Age, Stock }
+import ../growing/specimen { shoot_names }
+import ../rules/guide { Guide }
+import ../rules/requirements { Requirements }
+import ./bench { after_cuts }
+import ./scene { pulled_apart }
+import ./spacing { max_labels }
+
+type AnyNode = Size where it < 50
+
+// The claims would let a label go anywhere that's free. This is about two nodes' length of stem.
+const nearby = 160.0
+
+test "no plant has more labels than there's room for" {
+  expect Age.all.all(age => age.nodes + shoot_names.size <= max_labels)
+}
+
+test "each stem that's still standing has its letter, at its last node" (
+  stock: Stock,
+  cuts: List<AnyNode>,
+  position: AnyNode,
+) {
+  grown = grow(stock)
+  guide = Guide(grown.plant, cuts.map(cut => Size(cut)), Requirements {})
+  made = min(position, guide.steps.size)
+  gone = guide.steps[..made].flat_map(step => step.nodes)
+  letters = Labeling(grown, after_cuts(grown, guide, made), guide.steps[made..], gone).letters
+  for name in shoot_names.chars {
+    stem =
+      grown.plant.ids().filter(id => grown.joints[id].shoot_name() == name and not gone.has(id))
+    lettered = letters.filter(letter => letter.name == name).map(letter => letter.node)
+    expect lettered.size <= 1 and lettered.first() == stem.last()
+  }
+}
+
+test "labels stay near what they name, even on a plant that's cut at every node" (stock: Stock) {
+  grown = grow(stock)
+  guide = Guide(grown.plant, grown.plant.ids(), Requirements {})
+  layout = pulled_apart(grown, guide)
+  labeling = Labeling(grown, layout, guide.steps)
+  for letter in labeling.letters {
+    expect letter.tip == layout.poses[letter.node].place(grown.joints[letter.node].stem.end)
+    expect letter.tip.distance_to(letter.plot.middle()) < nearby
+  }
+
+  for mark in labeling.marks {
+    cut_end = layout.poses[mark.step.cut].place(grown.joints[mark.step.cut].stem.middle())
+    expect mark.gap.distance_to(cut_end) < 13.0
+    expect mark.gap.distance_to(mark.plot.middle()) < nearby
+  }
+}
+
+test "on a crowded bench, the next cut's number is still near it" (
+  stock: Stock,
+  position: AnyNode,
+) {
+  grown = grow(stock)
+  guide = Guide(grown.plant, grown.plant.ids(), Requirements {})
+  made = position % guide.steps.size
+  gone = guide.steps[..made].flat_map(step => step.nodes)
+  next = Labeling(grown, after_cuts(grown, guide, made), guide.steps[made..], gone).marks[0]
+  expect next.gap.distance_to(next.plot.middle()) < nearby
+}
