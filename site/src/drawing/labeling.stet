@@ -7,8 +7,8 @@ import ./scene { Scene }
 import ./spacing { Plot, Shape, Wish, are_apart, is_in_view, space_out }
 
 // These fit labels at their largest, which is on a phone, so that one layout does for any screen.
-const letter_shape = Shape { half_width: 16, half_height: 20 }
-const number_shape = Shape { half_width: 22, half_height: 22 }
+pub const letter_shape = Shape { half_width: 16, half_height: 20 }
+pub const number_shape = Shape { half_width: 22, half_height: 22 }
 
 // How far a label turns from its best heading to find room. A number's line has to cross its stem.
 const letter_turns = [0.0, 20.0, -20.0, 40.0, -40.0, 65.0, -65.0, 90.0, -90.0, 135.0, -135.0]
