@@ -19,13 +19,38 @@ pub fn Lesson.note_on(self, node: NodeId) -> Text {
   @cuts.first_where(cut => cut.node == node)?.note else ""
 }
 
+// None of these three changes touches another cut, or another cut's note.
 pub fn Lesson.add_cut(edit self, node: NodeId) {
+  claim @has_cut(node)
+  claim every other: NodeId {
+    other == node or @has_cut(other) == (old self).has_cut(other)
+  }
+
+  claim every other: NodeId { @note_on(other) == (old self).note_on(other) }
+
   if not @has_cut(node) { @cuts.push(Cut { node }) }
 }
 
-pub fn Lesson.remove_cut(edit self, node: NodeId) { @cuts.retain(cut => cut.node != node) }
+pub fn Lesson.remove_cut(edit self, node: NodeId) {
+  claim not @has_cut(node)
+  claim every other: NodeId {
+    other == node or @has_cut(other) == (old self).has_cut(other)
+  }
+
+  claim every other: NodeId {
+    other == node or @note_on(other) == (old self).note_on(other)
+  }
+
+  @cuts.retain(cut => cut.node != node)
+}
 
 pub fn Lesson.set_note(edit self, node: NodeId, note: Str) {
+  claim @cut_nodes() == old @cut_nodes()
+  claim if @has_cut(node) { @note_on(node) == note }
+  claim every other: NodeId {
+    other == node or @note_on(other) == (old self).note_on(other)
+  }
+
   for edit cut in @cuts {
     if cut.node == node { cut.note = note }
   }
