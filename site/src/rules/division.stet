@@ -153,10 +153,13 @@ pub proof fn same_cuts_same_order(plant: Plant, cuts: [NodeId], others: [NodeId]
 
   first = divide(plant, cuts).pieces.map(piece => piece.cut)
   second = divide(plant, others).pieces.map(piece => piece.cut)
+
+  // Both lists are sorted with no ties, so it's enough that each has all of the other's cuts.
   prove every cut in first { second.has(cut) } by {
     prove divide(plant, others).pieces.count(piece => piece.cut == cut) == 1
   }
 
+  // The same goes the other way round.
   prove every cut in second { first.has(cut) } by {
     prove divide(plant, cuts).pieces.count(piece => piece.cut == cut) == 1
   }
