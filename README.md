@@ -24,15 +24,24 @@ These are proved for every plant, set of cuts and requirements, in site/src/rule
 - Of two cuts at the same height, the one whose node grew first comes first. So the same cuts get the same numbers, in whatever order they were marked.
 - The guide is flagged for a warning just when the parent keeps fewer leaves than you asked for.
 - The number of pots is the fewest that hold the cuttings. Every cutting has a pot, and none is empty or overfull. They fill in cutting order, each before the next is begun.
-- Suggestions keep your cuts, add one cutting for each new cut, and never leave the parent short of leaves. That holds because each one is tried against those rules before it's kept. They aren't always the most that the plant could give.
+- Suggestions keep your cuts, add one cutting for each new cut, and never leave the parent short of leaves. Those rules are checked on every call: each suggestion is tried against them before it's kept. They aren't always the most that the plant could give.
 
-The rule about order rests on two small definitions, `Plant.height` and `Plant.carries`, which have their own tests. The proofs are about what those functions return. They don't show that the page never panics.
+These are proved too.
+
+- Every cut that a picture is given has its number there. The room that's kept for each number and letter is inside the picture, and overlaps no other's (site/src/drawing/).
+- Adding a cut, removing one or writing its note leaves every other cut and note as it was (site/src/lesson.stet).
+
+The rule about order rests on two small definitions, `Plant.height` and `Plant.carries`, which have their own tests. The proofs are about what functions return, and stop short of the views and the styles. They don't show that the page never panics, or that growing a plant always ends.
+
+Two things are checked as the page runs: that the requirements and the seed in a saved lesson or a link are in range, and that a picture has at most 88 labels. A test shows that no plant can have more than 74.
 
 These are only tested.
 
-- The page shows and prints those figures, the notes and the warning.
+- The page shows and prints those figures, the notes and the warning. It prints the same from dark mode as from light.
 - The drawing has the nodes and leaves that are counted, and its marks and pieces are in the right places.
-- A seed always grows the same branching plant.
+- Each stem that's still on the plant has its letter. On the first screen and the guide, labels stay near what they name, and in the rehearsal the next cut's number does.
+- The browser draws each label within its room, and clear of the zoom buttons. That's measured on three plants, for a wide window, a phone and paper, in the fonts of the machine that runs the tests.
+- A seed always grows the same branching plant. For 100 of the 10,000 seeds, in every species and size, a test pins each node's letter, place and leaves, and the node that it grows from. Another opens an old link, and reads its guide.
 - Suggestions are found when there's room for them, and leave your own pieces as they are.
 - Saving, Undo, links, two tabs at once, the keyboard, touch and the fit on a phone.
 
@@ -44,22 +53,23 @@ The brief leaves these open.
 - A cutting needs at least one node, whatever the species, so leaf cuttings aren't covered.
 - Pots are filled in cutting order, and one that's part full counts. Nothing is taken off for cuttings that fail to root.
 - A parent that's short of leaves gets a warning, but the cut is allowed, since a mistake can be worth showing.
+- A label with no room in its usual place turns aside or moves further out, and is never dropped or shrunk. It may cover a leaf, or in a crowd a node. A letter that's nearer to another node than to its own has a line to its own.
 
 ## The code
 
     stet run --watch                  # serves the page
     stet prove --thorough
-    stet test --thorough --scripts    # some tests need Chromium
+    stet test --thorough --scripts    # needs Chromium and Python 3
     stet release                      # writes the site to site/dist
 
 | In site/src/ | |
 |-|-|
 | rules/ | The plant as a tree, its division, the guide and the suggestions, with their claims |
 | growing/ | The species, and how a seed grows into a shape |
-| drawing/ | Where each part goes in the picture, and its SVG |
+| drawing/ | Where each part and label goes in the picture, and its SVG |
 | screens/ | The three screens and their parts |
 | lesson.stet, session.stet, sharing.stet | What's saved, how it's changed and undone, and links |
 
-A saved lesson holds a seed, and not a plant. So a change to how plants grow moves people's cuts to other stems, and a test in growth.tests is there to catch one.
+A saved lesson holds a seed, and not a plant. So a change to how plants grow moves people's cuts to other stems, and the tests in growth.tests are there to catch one.
 
 The page uses Stet's look, icons, tabs, dialog, toasts, tooltips, shortcuts, extra/zoomable, extra/data_table and extra/undo. It leaves `dialog.confirm` for `dialog.AlertDialog`, since `confirm` declines by itself when a link is pasted into a tab that's already open.
