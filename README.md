@@ -40,7 +40,7 @@ These are only tested.
 - The page shows and prints those figures, the notes and the warning. It prints the same from dark mode as from light.
 - The drawing has the nodes and leaves that are counted, and its marks and pieces are in the right places.
 - Each stem that's still on the plant has its letter. On the first screen and the guide, labels stay near what they name, and in the rehearsal the next cut's number does.
-- The browser draws each label within its room, and clear of the zoom buttons. That's measured on three plants, for a wide window, a phone and paper, in the fonts of the machine that runs the tests.
+- The labels that the browser draws are whole, and clear of each other and the zoom buttons. That's measured on three plants, for a wide window, a phone and paper, in the fonts of the machine that runs the tests.
 - A seed always grows the same branching plant. For 100 of the 10,000 seeds, in every species and size, a test pins each node's letter, place and leaves, and the node that it grows from. Another opens an old link, and reads its guide.
 - Suggestions are found when there's room for them, and leave your own pieces as they are.
 - Saving, Undo, links, two tabs at once, the keyboard, touch and the fit on a phone.
