@@ -15,6 +15,15 @@ test "cuts, notes and requirements outlast a reload" {
   expect tab.value("Cuttings to a pot") == "5"
 }
 
+// A browser writes its local storage to the disk up to a minute late, so a crash can empty it.
+test "a note outlasts a crash of the browser" {
+  tab = open_tab("/")
+  tab.type("Note on cut 2", "Mind the aerial root.")
+  for key in tab.stored_keys(:local) { tab.store(:local, key, none, is_heard: false) }
+  tab.reload()
+  expect tab.value("Note on cut 2") == "Mind the aerial root."
+}
+
 test "Undo brings back a cut with its note, and Redo removes it again" {
   tab = open_tab("/")
   expect tab.is_disabled("Undo")
