@@ -15,12 +15,17 @@ import ./rules/suggestion { with_suggestions }
 // A run of small changes that Undo takes back together.
 type Gesture = typing(NodeId) | sliding
 
-live store = storage.slot("lesson", example_lesson(), on.outside_change: forget_history())
+// Of the browser's areas, only `:unsent` outlasts a crash.
+live store =
+  storage.slot("lesson", example_lesson(), area: :unsent, on.outside_change: forget_history())
+
+// Earlier versions of the page saved here. It's shown until the first change, and never written.
+live earlier_store = storage.slot("lesson", example_lesson())
 
 var history = History<Lesson>.new()
 var gesture: Gesture? = none
 
-pub live lesson = @store.value
+pub live lesson = @store.found else @earlier_store.value
 
 // The plant is only grown again when this changes, and not at each cut.
 pub live stock = @lesson.stock

@@ -24,6 +24,20 @@ test "a note outlasts a crash of the browser" {
   expect tab.value("Note on cut 2") == "Mind the aerial root."
 }
 
+test "a lesson that an earlier version saved is opened, and can be changed" {
+  tab = open_tab("/")
+  tab.store(
+    :local,
+    "lesson",
+    `{"stock":{"species":"jade","age":"young","seed":1},"cuts":[{"node":5,"note":"Let it dry."}]}`,
+  )
+  tab.reload()
+  expect tab.value("Note on cut 1") == "Let it dry."
+  tab.type("Cuttings to a pot", "5")
+  tab.reload()
+  expect (tab.value("Note on cut 1"), tab.value("Cuttings to a pot")) == ("Let it dry.", "5")
+}
+
 test "Undo brings back a cut with its note, and Redo removes it again" {
   tab = open_tab("/")
   expect tab.is_disabled("Undo")
@@ -64,7 +78,7 @@ test "two tabs share a lesson, and neither can undo the other's work" {
 test "a saved lesson that asks for no nodes isn't used" {
   tab = open_tab("/")
   tab.store(
-    :local,
+    each(:unsent, :local),
     "lesson",
     `{"stock":{"species":"jade","age":"young","seed":1},"wanted":{"min_nodes":0}}`,
   )
