@@ -33,6 +33,14 @@ test "a link asks before it replaces someone's work" with test_tabs {
   expect tab.count(css(".cuts .step")) == cuts
 }
 
+test "a link that's opened during a rehearsal is rehearsed from its first cut" with test_tabs {
+  tab = open_tab("/")
+  tab.click("Rehearse")
+  tab.click("Make cut 1")
+  tab.visit(link_to_jade())
+  expect tab.is_visible("Cut 1 of 1")
+}
+
 test "a link that's been cut short changes nothing" with test_tabs {
   tab = open_tab(link_to_jade().first_bytes(60))
   expect tab.is_visible("That link is damaged, so nothing was opened.")
