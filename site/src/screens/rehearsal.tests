@@ -42,6 +42,33 @@ test "it copes when another tab clears the cuts midway" {
   expect staff.count(css(".stage .fate-parent .node")) == 18
 }
 
+test "whichever cut another tab adds or removes, the rehearsal leaves none out" {
+  set_time_limit(120s)
+  (staff, owner) = (open_tab("/"), open_tab("/"))
+  next_cut = css(".rehearsal .step h3")
+  staff.click("Rehearse")
+  var seen = staff.texts(next_cut)
+  staff.click("Make cut 1")
+
+  // These stems have the cut that's been made, the next one, and new ones before and after those.
+  owner.press_in(css("#stem-{each(23..32)}"), "enter")
+  while staff.is_visible(next_cut) {
+    seen += staff.texts(next_cut)
+    staff.click(css(".playback .primary"))
+  }
+
+  expect owner.texts(css(".cuts .step h3")).filter(place => not seen.has(place)) == []
+}
+
+test "a change to a note or a requirement keeps the rehearsal's place" {
+  (staff, owner) = (open_tab("/"), open_tab("/"))
+  staff.click("Rehearse")
+  staff.click("Make cut 1")
+  owner.type("Note on cut 2", "Leggy.")
+  owner.type("Cuttings to a pot", "5")
+  expect staff.is_visible("Cut 2 of 5") and staff.is_visible("Leggy.")
+}
+
 test "the cuttings end up standing in their pots, and the waste in the compost" {
   tab = open_tab("/")
   tab.click("Rehearse")
