@@ -53,7 +53,8 @@ view Page() {
     <main>
       <tabs.Panel id="screens">
         if @screen == :marking { <Marking/> }
-        if @screen == :rehearsal { <Rehearsal/> }
+        // The key starts the rehearsal over when its cuts change, so that none is skipped.
+        if @screen == :rehearsal { <Rehearsal key={(session.stock, session.cuts)}/> }
         // The guide is always drawn, so that the browser's own Print gives it from any screen.
         <div class.paper-only={@screen != :guide}><Printout/></div>
       </tabs.Panel>

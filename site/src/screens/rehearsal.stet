@@ -12,11 +12,8 @@ import ./step_parts { Note, StepHeading }
 import ./summary { ParentWarning }
 
 pub view Rehearsal() {
-  var position: Size = 0
+  var made: Size = 0
   live steps = session.guide.steps
-
-  // Another tab may have removed some cuts.
-  live made = min(@position, @steps.size)
   live is_done = @made == @steps.size
 
   <div class="workspace">
@@ -26,14 +23,14 @@ pub view Rehearsal() {
     </section>
     <div class="panel rehearsal">
       <div class="playback">
-        <button disabled={@made == 0} on.click={@position = max(@made, 1) - 1}>"Back"</button>
-        <button class="primary" disabled={@is_done} on.click={@position = @made + 1}>
+        <button disabled={@made == 0} on.click={@made -= 1}>"Back"</button>
+        <button class="primary" disabled={@is_done} on.click={@made += 1}>
           <Icon name={icons.scissors}/>
           if @is_done { "No cuts left" } else { "Make cut {@made + 1}" }
         </button>
         <button
           disabled={@steps.is_empty()}
-          on.click={@position = if @is_done { 0 } else { @steps.size }}
+          on.click={@made = if @is_done { 0 } else { @steps.size }}
         >
           if @is_done { "Start over" } else { "Make all" }
         </button>
