@@ -34,7 +34,7 @@ test "each stem that's still standing has its letter, at its last node" (
   }
 }
 
-test "labels stay near what they name, even on a plant that's cut at every node" (stock: Stock) {
+fn expect_labels_nearby(stock: Stock) {
   grown = grow(stock)
   guide = Guide(grown.plant, grown.plant.ids(), Requirements {})
   layout = pulled_apart(grown, guide)
@@ -49,6 +49,18 @@ test "labels stay near what they name, even on a plant that's cut at every node"
     expect mark.gap.distance_to(cut_end) < 13.0
     expect mark.gap.distance_to(mark.plot.middle()) < nearby
   }
+}
+
+test "labels stay near what they name, even on a plant that's cut at every node" (stock: Stock) {
+  expect_labels_nearby(stock)
+}
+
+test "labels stay near what they name on the most tangled plants" {
+  expect_labels_nearby(Stock {
+    species: :pothos,
+    age: :overgrown,
+    seed: each(1502, 3763, 5483, 5820, 6713),
+  })
 }
 
 test "on a crowded bench, the next cut's number is still near it" (

@@ -72,6 +72,20 @@ test "every label can be read on a plant that's cut at every node" {
   expect_clear_labels(tab, 16 + 50)
 }
 
+fn is_behind(node: BoundingBox, number: BoundingBox) -> Bool {
+  across = node.x + node.width / 2.0 - (number.x + number.width / 2.0)
+  down = node.y + node.height / 2.0 - (number.y + number.height / 2.0)
+  across.hypot(down) < number.width / 2.0
+}
+
+test "every node can be counted on paper, with none behind a number" {
+  tab = open_lesson(Lesson { stock: Stock { ..jade, seed: 3111 } }, width: 720)
+  tab.click("Suggest cuts")
+  tab.set_printing(true)
+  (nodes, numbers) = (tab.bounding_boxes(css(".node")), tab.bounding_boxes(css(".cut-mark circle")))
+  expect nodes.count(node => not numbers.any(number => is_behind(node, number))) == 32
+}
+
 test "no label is drawn larger than the room that's kept for it" {
   set_time_limit(120s)
   tab = open_lesson(Lesson { stock: coleus }, width: each(1366, 360))
