@@ -34,6 +34,30 @@ test "each stem that's still standing has its letter, at its last node" (
   }
 }
 
+test "no label is drawn over a node or a cut, in any picture" (
+  stock: Stock,
+  is_cut: [Bool; 50],
+  position: AnyNode,
+) {
+  grown = grow(stock)
+  guide = Guide(grown.plant, grown.plant.ids().filter(id => is_cut[id]), Requirements {})
+  rehearsed = min(position, guide.steps.size)
+  for (layout, made) in [
+    (pulled_apart(grown, guide), 0),
+    (after_cuts(grown, guide, rehearsed), rehearsed),
+  ] {
+    gone = guide.steps[..made].flat_map(step => step.nodes)
+    labeling = Labeling(grown, layout, guide.steps[made..], gone)
+    standing = grown.plant.ids().filter(id => not gone.has(id))
+    nodes = standing.map(id => layout.poses[id].place(grown.joints[id].stem.end))
+    for point in nodes + labeling.marks.map(mark => mark.gap) {
+      // A number's circle has a radius of 22 on a phone, where labels are largest.
+      for mark in labeling.marks { expect mark.plot.middle().distance_to(point) >= 22.0 }
+      for letter in labeling.letters { expect letter.plot.middle().distance_to(point) >= 16.0 }
+    }
+  }
+}
+
 fn expect_labels_nearby(stock: Stock) {
   grown = grow(stock)
   guide = Guide(grown.plant, grown.plant.ids(), Requirements {})
