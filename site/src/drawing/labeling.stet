@@ -11,8 +11,15 @@ pub const letter_shape = Shape { half_width: 16, half_height: 20 }
 pub const number_shape = Shape { half_width: 22, half_height: 22 }
 
 // How far a label turns from its best heading to find room. A number's line has to cross its stem.
-const letter_turns = [0.0, 20.0, -20.0, 40.0, -40.0, 65.0, -65.0, 90.0, -90.0, 135.0, -135.0]
-const number_turns = [0.0, 20.0, -20.0, 40.0, -40.0, 55.0, -55.0]
+const letter_turns = turns(step: 20, most: 180)
+const number_turns = turns(step: 10, most: 80)
+
+fn turns(step: Int, most: Int) -> List<F64> {
+  var degrees: List<F64> = [0.0]
+  for turn in step..=most by step { degrees.extend([F64(turn), F64(-turn)]) }
+
+  degrees
+}
 
 // `tip` is where the lettered node is. A letter that's nearer to another node `needs_line` to it.
 pub data Letter { key node: NodeId, name: Char, tip: Point, plot: Plot, needs_line: Bool }

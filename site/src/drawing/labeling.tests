@@ -83,7 +83,7 @@ test "labels stay near what they name on the most tangled plants" {
   expect_labels_nearby(Stock {
     species: :pothos,
     age: :overgrown,
-    seed: each(1502, 3763, 5483, 5820, 6713),
+    seed: each(1502, 3763, 5483, 5820, 6713, 8757),
   })
 }
 

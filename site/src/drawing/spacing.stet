@@ -39,7 +39,7 @@ pub spec fn are_apart(a: Plot, b: Plot) -> Bool {
     or b.y + b.shape.half_height <= a.y - a.shape.half_height
 }
 
-// Earlier wishes choose first. A label keeps off the points in `avoided`, unless that takes it far.
+// Earlier wishes choose first. A label keeps off the points in `avoided`, except in a spare place.
 pub fn space_out(wishes: [Wish], avoided: [Point]) -> List<Plot> {
   require wishes.size <= max_labels
 
@@ -53,9 +53,7 @@ pub fn space_out(wishes: [Wish], avoided: [Point]) -> List<Plot> {
 
   var plots = List<Plot>()
   for wish in wishes {
-    plot = nearby_plot(wish, plots, avoided, rings: 3)
-      else nearby_plot(wish, plots, avoided: [], rings: 40)
-      else spare_plot(wish.shape, plots)
+    plot = nearby_plot(wish, plots, avoided) else spare_plot(wish.shape, plots)
     plots.push(plot)
   }
 
@@ -75,14 +73,16 @@ fn is_free(plot: Plot, taken: [Plot]) -> Bool {
 }
 
 // Looks in wider and wider rings around the anchor.
-fn nearby_plot(wish: Wish, taken: [Plot], avoided: [Point], rings: Int) -> Plot? {
+fn nearby_plot(wish: Wish, taken: [Plot], avoided: [Point]) -> Plot? {
   claim if result is some(plot) { plot.shape == wish.shape and is_free(plot, taken) }
 
-  for ring in 0..rings {
+  clearance = F64(max(wish.shape.half_width, wish.shape.half_height))
+  for ring in 0..80 {
     for heading in wish.headings {
-      spot = wish.anchor.toward(heading, wish.distance + 10.0 * F64(ring))
+      spot = wish.anchor.toward(heading, wish.distance + 5.0 * F64(ring))
       plot = Plot { x: coordinate(spot.x), y: coordinate(spot.y), shape: wish.shape }
-      if is_free(plot, taken) and avoided.all(point => point.distance_to(spot) >= 18.0) {
+      if is_free(plot, taken)
+          and avoided.all(point => point.distance_to(plot.middle()) >= clearance) {
         return plot
       }
     }

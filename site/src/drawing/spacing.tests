@@ -16,7 +16,7 @@ test "the room for labels is inside the picture" {
 }
 
 test "a label takes its best heading, then another, and only then goes further out" {
-  expect places(List.filled(3, wish_at(500.0, 300.0))) == [(500, 250), (550, 300), (500, 200)]
+  expect places(List.filled(3, wish_at(500.0, 300.0))) == [(500, 250), (550, 300), (500, 205)]
 }
 
 test "a label turns away from the picture's edge, and from a point that it would hide" {
