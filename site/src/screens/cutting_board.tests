@@ -1,4 +1,4 @@
-import test_tabs { css, open_tab, role, wait }
+import test_tabs { BrowserTab, css, open_tab, role, wait }
 
 with test_tabs
 
@@ -42,6 +42,22 @@ test "the arrow keys climb the plant, and Enter cuts" {
   expect tab.is_focused("Stem B, between nodes 1 and 2")
   tab.press("enter")
   expect tab.attribute("Stem B, between nodes 1 and 2", "aria-pressed") == "true"
+}
+
+fn is_focus_in_view(tab: BrowserTab) -> Bool {
+  (stem, frame) = (tab.bounding_box(css(".stem-button:focus")), tab.bounding_box(css(".picture")))
+  0.0 < stem.x + stem.width / 2.0 - frame.x < frame.width
+    and 0.0 < stem.y + stem.height / 2.0 - frame.y < frame.height
+}
+
+test "the zoomed picture follows the arrow keys to a tip" {
+  tab = open_tab("/")
+  tab.press_in("Zoom in", "enter")
+  tab.focus("Stem B, just above the soil")
+  for _ in 0..6 { tab.press("up") }
+  wait(1s)
+  expect tab.is_focused("Stem B, between nodes 6 and 7")
+  expect is_focus_in_view(tab)
 }
 
 test "a tap cuts a stem, but a drag to move the zoomed picture doesn't" {
