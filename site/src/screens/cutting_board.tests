@@ -60,6 +60,33 @@ test "the zoomed picture follows the arrow keys to a tip" {
   expect is_focus_in_view(tab)
 }
 
+test "every stem that the keyboard reaches is in view at full zoom, in a frame of any shape" {
+  set_time_limit(120s)
+  (width, height) = each((1760, 600), (1000, 1400))
+  tab = open_tab("/")
+  tab.resize(width, height)
+  tab.set_reduced_motion(true)
+  for _ in 0..2 { tab.press_in("Zoom in", "enter") }
+  tab.press("shift+tab")
+  for _ in 0..32 {
+    expect is_focus_in_view(tab)
+    tab.press("right")
+  }
+}
+
+test "the zoomed picture stays still under the pointer, and a new plant is shown whole" {
+  (picture, stem) = (role(:group, "Places to cut"), "Stem G, where it leaves stem C")
+  tab = open_tab("/")
+  tab.set_reduced_motion(true)
+  whole = tab.bounding_box(picture)
+  tab.click("Zoom in")
+  zoomed = tab.bounding_box(picture)
+  tab.click(stem)
+  expect tab.is_focused(stem) and tab.bounding_box(picture) == zoomed and zoomed != whole
+  tab.click("Grow another")
+  expect tab.bounding_box(picture) == whole
+}
+
 test "a tap cuts a stem, but a drag to move the zoomed picture doesn't" {
   tab = open_tab("/")
   tab.tap("Stem J, where it leaves stem C")
