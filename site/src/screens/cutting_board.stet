@@ -1,5 +1,6 @@
 // The drawing on which cuts are marked, by pointer or by keyboard.
-import extra/zoomable { Zoomable }
+import browser
+import extra/zoomable { Zoom, Zoomable }
 import ../drawing/labeling { Labeling }
 import ../drawing/labels { Labels }
 import ../drawing/parts { Posed, path_of }
@@ -12,13 +13,27 @@ import ../wording
 
 // `aim` is the stem that the pointer or the keyboard is on.
 pub view CuttingBoard(edit aim: NodeId?) {
+  var zoom = Zoom()
   live layout = scene.pulled_apart(session.specimen, session.guide)
   live labeling = Labeling(session.specimen, @layout, session.guide.steps)
   live trial = @aim.map(id => Guide(session.specimen.plant, session.cuts + [id], session.wanted))
   live piece = if @aim is some(id) { @trial?.step_at(id) } else { none }
 
-  <div class="picture">
-    <Zoomable label="The plant" fills={true} most={4.0} key={session.stock}>
+  // On a stem the arrow keys don't move the picture, so it follows the keyboard's focus instead.
+  fn follow_focus() {
+    if @zoom.scale == 1.0 { return }
+    stem = document.query_selector(".stem-button:focus-visible") else return
+    picture = stem.closest("svg") else panic("a stem is always in the picture")
+    (part, whole) = (stem.get_bounding_client_rect(), picture.get_bounding_client_rect())
+    @zoom = Zoom(
+      scale: @zoom.scale,
+      x: (part.x + part.width / 2.0 - whole.x) / whole.width,
+      y: (part.y + part.height / 2.0 - whole.y) / whole.height,
+    )
+  }
+
+  <div class="picture" on.focusin={follow_focus()}>
+    <Zoomable label="The plant" fills={true} most={4.0} zoom={edit @zoom}>
       <svg viewBox="0 0 {scene.width} {scene.height}" role="group" aria-label="Places to cut">
         <Table/>
         <PlantDrawing

@@ -19,7 +19,7 @@ pub view Marking() {
   <div class="workspace">
     <section class="stage" aria-label="Drawing">
       <Toolbar/>
-      <CuttingBoard aim={edit @aim}/>
+      <CuttingBoard aim={edit @aim} key={session.stock}/>
     </section>
     <div class="panel">
       <Summary/>
