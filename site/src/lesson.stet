@@ -19,8 +19,9 @@ pub fn Lesson.note_on(self, node: NodeId) -> Text {
   @cuts.first_where(cut => cut.node == node)?.note else ""
 }
 
-// None of these three changes touches another cut, or another cut's note.
+// None of these three changes touches the plant, the requirements, or another cut or its note.
 pub fn Lesson.add_cut(edit self, node: NodeId) {
+  claim identical(self, Lesson { ..old self, cuts: @cuts })
   claim @has_cut(node)
   claim every other: NodeId {
     other == node or @has_cut(other) == (old self).has_cut(other)
@@ -32,6 +33,7 @@ pub fn Lesson.add_cut(edit self, node: NodeId) {
 }
 
 pub fn Lesson.remove_cut(edit self, node: NodeId) {
+  claim identical(self, Lesson { ..old self, cuts: @cuts })
   claim not @has_cut(node)
   claim every other: NodeId {
     other == node or @has_cut(other) == (old self).has_cut(other)
@@ -45,6 +47,7 @@ pub fn Lesson.remove_cut(edit self, node: NodeId) {
 }
 
 pub fn Lesson.set_note(edit self, node: NodeId, note: Str) {
+  claim identical(self, Lesson { ..old self, cuts: @cuts })
   claim @cut_nodes() == old @cut_nodes()
   claim if @has_cut(node) { @note_on(node) == note }
   claim every other: NodeId {
@@ -58,5 +61,8 @@ pub fn Lesson.set_note(edit self, node: NodeId, note: Str) {
 
 // Cuts only make sense on the plant that they were marked on.
 pub fn Lesson.replant(edit self, stock: Stock) {
+  claim @stock == stock and @wanted == old @wanted
+  claim if stock == old @stock { @cuts == old @cuts } else { @cuts.is_empty() }
+
   if stock != @stock { (@stock, @cuts) = (stock, []) }
 }
