@@ -39,6 +39,10 @@ pub fn Labeling.new(
   claim result.marks.size == steps.size
   claim every at in 0..steps.size { result.marks[at].step == steps[at] }
 
+  // The rules below would be easy to meet by keeping too little room.
+  claim every letter in result.letters { letter.plot.shape == letter_shape }
+  claim every mark in result.marks { mark.plot.shape == number_shape }
+
   // No label is cut off, and none covers another.
   claim every letter in result.letters { is_in_view(letter.plot) }
   claim every mark in result.marks { is_in_view(mark.plot) }
