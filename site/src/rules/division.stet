@@ -167,6 +167,15 @@ pub proof fn same_cuts_same_order(plant: Plant, cuts: [NodeId], others: [NodeId]
   same_members_sorted(first, second, (cut, other) => comes_before(plant, cut, other))
 }
 
+// Whoever follows the guide finds each stem still on the plant: the node below a cut hasn't gone
+// with an earlier piece. This doesn't rest on what `height` and `carries` mean.
+pub proof fn stump_is_still_there(plant: Plant, cuts: [NodeId], earlier: Size, later: Size) {
+  require earlier < later < divide(plant, cuts).pieces.size
+  claim if plant.nodes[divide(plant, cuts).pieces[later].cut].below is some(stump) {
+    not divide(plant, cuts).pieces[earlier].nodes.has(stump)
+  }
+}
+
 proof fn carried_is_higher(plant: Plant, base: NodeId, id: NodeId) {
   require base < plant.nodes.size and id < plant.nodes.size
   decreases id

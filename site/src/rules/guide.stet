@@ -62,6 +62,7 @@ pub fn Guide.new(plant: Plant, cuts: [NodeId], wanted: Requirements) -> Guide {
   }
 
   claim result.cuttings == result.steps.count(step => step.verdict == :cutting)
+  claim result.waste() == result.steps.count(step => step.verdict != :cutting)
   claim (result.pots - 1) * wanted.per_pot < result.cuttings <= result.pots * wanted.per_pot
 
   // Nobody is told to pot a piece with too few nodes, to throw a cutting away, or to use a pot
