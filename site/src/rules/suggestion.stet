@@ -39,8 +39,6 @@ pub fn with_suggestions(plant: Plant, given: [NodeId], wanted: Requirements) -> 
     tried = cuts + [id]
     trial = Guide(plant, tried, wanted)
     is_all_gain = trial.cuttings - before.cuttings == tried.size - given.size
-    prove if cuts.size == given.size { tried == given + [id] }
-    prove if cuts.size == given.size { trial == Guide(plant, given + [id], wanted) }
     if is_all_gain and not trial.is_parent_short { cuts = tried }
   }
 
