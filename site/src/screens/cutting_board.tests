@@ -1,4 +1,7 @@
 import test_tabs { BrowserTab, css, open_tab, role, wait }
+import ../example { example_lesson }
+import ../growing/growth { grow }
+import ../growing/specimen { Specimen }
 
 with test_tabs
 
@@ -10,6 +13,22 @@ test "a click cuts a stem, and another mends it" {
   tab.click("Stem J, where it leaves stem C")
   expect (tab.count(css(".stage .cut-mark")), tab.count(css(".stage .fate-cutting .node")))
     == (5, 9)
+}
+
+// Points a quarter of the way along a stem of an uncut plant.
+fn point_low_on(tab: BrowserTab, grown: Specimen, id: NodeId) {
+  spot = scene.whole(grown).parent.place(grown.joints[id].stem.first_half().middle())
+  tab.point_at(role(:group, "Places to cut"), spot.x, spot.y)
+}
+
+test "a click just above a fork cuts the stem that was clicked" {
+  tab = open_tab("/")
+  tab.set_reduced_motion(true)
+  tab.click("Clear")
+  point_low_on(tab, grow(example_lesson().stock), 10)
+  tab.pointer_down()
+  tab.pointer_up()
+  expect tab.texts(css(".cuts .step h3")) == ["Stem B, between nodes 2 and 3"]
 }
 
 test "a double click makes one cut" {
