@@ -1,6 +1,7 @@
 import test_tabs { BrowserTab, css, open_tab, role, wait }
 import ../example { example_lesson }
 import ../growing/growth { grow }
+import ../growing/species { Species, Stock }
 import ../growing/specimen { Specimen }
 
 with test_tabs
@@ -29,6 +30,19 @@ test "a click just above a fork cuts the stem that was clicked" {
   tab.pointer_down()
   tab.pointer_up()
   expect tab.texts(css(".cuts .step h3")) == ["Stem B, between nodes 2 and 3"]
+}
+
+test "the pointer finds the stem that it's on, for every stem of every species" {
+  set_time_limit(120s)
+  grown = grow(Stock { ..example_lesson().stock, species: each(Species.all) })
+  tab = open_tab("/")
+  tab.set_reduced_motion(true)
+  tab.click("Clear")
+  tab.type("Species", grown.species.label)
+  for id in grown.plant.ids() {
+    point_low_on(tab, grown, id)
+    expect tab.name_of(css(".stem-button:hover")) == grown.locate(id)
+  }
 }
 
 test "a double click makes one cut" {
