@@ -22,8 +22,8 @@
 .caption { min-height: 4.6rem; margin: 0; padding: 0.75rem 1rem; text-align: center; background: var(--paper); border-top: 1px solid var(--border) }
 strong[class*="fate-"] { color: var(--fate) }
 
-.stem-button { fill: none; stroke: transparent; stroke-width: 34; outline: none; cursor: pointer; -webkit-tap-highlight-color: transparent }
-.stem-button:focus-visible { stroke: color-mix(in srgb, var(--spotlight) 55%, transparent) }
+.stem-button { fill: transparent; outline: none; cursor: pointer; -webkit-tap-highlight-color: transparent }
+.stem-button:focus-visible { fill: color-mix(in srgb, var(--spotlight) 55%, transparent) }
 .clickable .cut-mark { cursor: pointer }
 .cut-line, .letter-line, .stem-letter { pointer-events: none }
 .aim { stroke: var(--ink); stroke-width: 2.5; stroke-dasharray: 5 3; pointer-events: none }

@@ -19,6 +19,8 @@ pub fn path_of(curve: Curve) -> Text {
   "M{coordinates(curve.start)}Q{coordinates(curve.bend)} {coordinates(curve.end)}"
 }
 
+pub fn path_around(corners: [Point]) -> Text { "M{corners.map(coordinates).join("L")}Z" }
+
 pub view StockPot() {
   <ellipse class="shadow" cy="150" rx="118" ry="11"/>
   <path class="clay" d="M-100 30L-76 142Q0 160 76 142L100 30Z"/>

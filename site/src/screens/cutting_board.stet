@@ -3,13 +3,18 @@ import browser
 import extra/zoomable { Zoom, Zoomable }
 import ../drawing/labeling { Labeling }
 import ../drawing/labels { Labels }
-import ../drawing/parts { Posed, path_of }
+import ../drawing/parts { Posed, path_around }
 import ../drawing/plant_drawing { PlantDrawing, Table, fate_of }
 import ../drawing/scene { Scene }
+import ../growing/geometry { Point }
+import ../growing/specimen { Specimen }
 import ../rules/guide { Guide }
 import ../rules/plant { NodeId, Plant }
 import ../session
 import ../wording
+
+// How far to the side of a stem a click still counts.
+const reach = 17.0
 
 // `aim` is the stem that the pointer or the keyboard is on.
 pub view CuttingBoard(edit aim: NodeId?) {
@@ -98,7 +103,7 @@ view StemButtons(layout: Scene, edit aim: NodeId?) {
       <path
         id="stem-{id}"
         class="stem-button"
-        d={path_of(joint.stem)}
+        d={path_around(target_of(session.specimen, id))}
         role="button"
         tabindex={if id == @tab_stop { 0 } else { -1 }}
         aria-label={session.specimen.locate(id)}
@@ -120,6 +125,20 @@ view StemButtons(layout: Scene, edit aim: NodeId?) {
       }
     </Posed>
   }
+}
+
+// The corners of a stem's button. It tapers toward a fork, so as not to cover the other stem there.
+fn target_of(specimen: Specimen, id: NodeId) -> List<Point> {
+  (stem, below) = (specimen.joints[id].stem, specimen.plant.nodes[id].below)
+  is_forked = below is not none and specimen.plant.nodes.count(node => node.below == below) > 1
+  spine = [
+    (stem.start, stem.start.heading_to(stem.bend), if is_forked { 0.0 } else { reach }),
+    (stem.middle(), stem.middle_heading(), reach),
+    (stem.end, stem.end_heading(), reach),
+  ]
+  left = spine.map(((point, heading, out)) => point.toward(heading - 90.0, out))
+  right = spine.map(((point, heading, out)) => point.toward(heading + 90.0, out))
+  left + right.reversed()
 }
 
 // Up and down follow a stem. The plant grew a level at a time, so the next id is the next across.
