@@ -4,15 +4,24 @@ A page for showing new staff how to divide a stock plant before anyone picks up 
 
 It runs in the browser, with no server. It's written in Stet, whose pages are experimental, and has only been tried in Chromium.
 
+## Questions for the owner
+
+The brief doesn't settle these, so each says what the page does today.
+
+- **Should the page ask before it drops your notes?** *Clear*, *Grow another* and a change of species or size drop every cut and note at once. Undo brings them back, but not after a reload or a change in another tab. It could ask first, or keep several plants.
+- **Should a double-click on a stem cut, or zoom?** It does both, so zooming in on a cut that way mends it, and drops its note until you undo.
+- **May the parent be cut away altogether?** If it needs 0 leaves, you or *Suggest cuts* can leave it with no node to grow from, and there's no warning. It could always be made to keep one.
+- **Should *Suggest cuts* find the most cuttings?** It takes them from the highest tips first. With the usual requirements, about four plants in ten could give one more, and a very few two more.
+
 ## Using it
 
 - **Mark the cuts.** Point at a stem to see what would come off. Click to cut it, and again to mend it. Set your requirements, and write a note on any cut. *Suggest cuts* finds more cuttings on what's left of the parent.
-- **Rehearse.** Go through the cuts one at a time, and watch each piece go to its pot or to the compost.
+- **Rehearse.** Go through the cuts one at a time, and watch each piece go to its pot or to the compost. It starts over if a link or another tab changes the plant or its cuts.
 - **Cutting guide.** Print the numbered guide, or copy a link that holds the plant, the cuts and the notes.
 
-With a keyboard, Tab to the plant, move with the arrows and cut with Enter. Ctrl+Z undoes, and Ctrl+Shift+Z redoes. To zoom, pinch, double-click or use the buttons.
+With a keyboard, Tab to the plant, move with the arrows and cut with Enter. Ctrl+Z undoes, and Ctrl+Shift+Z redoes. To zoom, pinch, double-click away from the stems or use the buttons. A zoomed picture follows the keyboard.
 
-The browser keeps one plant at a time, so copy its link if you want to come back to it after growing another. Undo goes back as far as the last reload.
+The browser keeps one plant at a time, so copy its link if you want to come back to it after growing another. Undo goes back as far as the last reload, or the last change in another tab. If what's saved can't be read, the page opens with the example.
 
 ## The rules
 
@@ -24,14 +33,15 @@ These are proved for every plant, set of cuts and requirements, in site/src/rule
 - Of two cuts at the same height, the one whose node grew first comes first. So the same cuts get the same numbers, in whatever order they were marked.
 - The guide is flagged for a warning just when the parent keeps fewer leaves than you asked for.
 - The number of pots is the fewest that hold the cuttings. Every cutting has a pot, and none is empty or overfull. They fill in cutting order, each before the next is begun.
-- Suggestions keep your cuts, add one cutting for each new cut, and never leave the parent short of leaves. Those rules are checked on every call: each suggestion is tried against them before it's kept. They aren't always the most that the plant could give.
+- Suggestions keep your cuts, add one cutting for each new cut, and never leave the parent short of leaves. Those rules are checked on every call: each suggestion is tried against them before it's kept.
+- Suggested cuts are all on the parent. If there are none, then no one cut on it would give another cutting and leave it enough leaves.
 
 These are proved too.
 
-- Every cut that a picture is given has its number there. The room that's kept for each number and letter is inside the picture, and overlaps no other's (site/src/drawing/).
-- Adding a cut, removing one or writing its note leaves every other cut and note as it was (site/src/lesson.stet).
+- Every cut that a picture is given has its number there. The room that's kept for each number and letter is of full size, is inside the picture, and overlaps no other's (site/src/drawing/).
+- Adding a cut, removing one or writing its note leaves the plant, the requirements and every other cut and note as they were. Another plant starts with no cuts, and keeps the requirements (site/src/lesson.stet).
 
-The rule about order rests on two small definitions, `Plant.height` and `Plant.carries`, which have their own tests. The proofs are about what functions return, and stop short of the views and the styles. They don't show that the page never panics, or that growing a plant always ends.
+Which of two cuts is higher rests on a small definition, `Plant.height`, which has its own test. The proofs are about what functions return, and stop short of the views and the styles. They don't show that the page never panics, or that growing a plant always ends.
 
 Two things are checked as the page runs: that the requirements and the seed in a saved lesson or a link are in range, and that a picture has at most 88 labels. A test shows that no plant can have more than 74.
 
@@ -40,10 +50,13 @@ These are only tested.
 - The page shows and prints those figures, the notes and the warning. It prints the same from dark mode as from light.
 - The drawing has the nodes and leaves that are counted, and its marks and pieces are in the right places.
 - Each stem that's still on the plant has its letter. On the first screen and the guide, labels stay near what they name, and in the rehearsal the next cut's number does.
+- No label covers the middle of a node or of a cut.
+- A click on a stem cuts that stem, even just above a fork.
 - The labels that the browser draws are whole, and clear of each other and the zoom buttons. That's measured on three plants, for a wide window, a phone and paper, in the fonts of the machine that runs the tests.
 - A seed always grows the same branching plant. For 100 of the 10,000 seeds, in every species and size, a test pins each node's letter, place and leaves, and the node that it grows from. Another opens an old link, and reads its guide.
-- Suggestions are found when there's room for them, and leave your own pieces as they are.
-- Saving, Undo, links, two tabs at once, the keyboard, touch and the fit on a phone.
+- Suggestions go on after the first, and leave your own pieces with the nodes that they had.
+- A rehearsal leaves no cut out.
+- Saving, a crash that empties the browser's local storage, Undo, links, two tabs at once, the keyboard, touch and the fit on a phone.
 
 ## Decisions
 
@@ -53,7 +66,7 @@ The brief leaves these open.
 - A cutting needs at least one node, whatever the species, so leaf cuttings aren't covered.
 - Pots are filled in cutting order, and one that's part full counts. Nothing is taken off for cuttings that fail to root.
 - A parent that's short of leaves gets a warning, but the cut is allowed, since a mistake can be worth showing.
-- A label with no room in its usual place turns aside or moves further out, and is never dropped or shrunk. It may cover a leaf, or in a crowd a node. A letter that's nearer to another node than to its own has a line to its own.
+- A label with no room in its usual place turns aside or moves further out, and is never dropped or shrunk. It may cover a leaf, a stem or the edge of a node. A letter that's nearer to another node than to its own has a line to its own.
 
 ## The code
 
