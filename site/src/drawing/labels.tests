@@ -1,9 +1,9 @@
 // The claims are about the room that's kept for labels. These measure what the browser draws.
-import json
-import test_tabs { BoundingBox, BrowserTab, css, open_blank_tab }
+import test_tabs { BoundingBox, BrowserTab, css }
 import ../growing/growth { grow }
 import ../growing/species { Stock }
 import ../lesson { Cut, Lesson }
+import ../opening { open_lesson }
 import ./labeling { letter_shape, number_shape }
 import ./scene
 
@@ -14,14 +14,6 @@ with test_tabs
 const jade = Stock { species: :jade, age: :mature, seed: 3686 }
 const coleus = Stock { species: :coleus, age: :overgrown, seed: 9396 }
 const inch_plant = Stock { species: :zebrina, age: :overgrown, seed: 4442 }
-
-fn open_lesson(lesson: Lesson, width: Int) -> BrowserTab {
-  tab = open_blank_tab()
-  tab.resize(width, 800)
-  tab.store(:local, "lesson", json.encode(lesson))
-  tab.visit("/")
-  tab
-}
 
 fn is_inside(box: BoundingBox, frame: BoundingBox) -> Bool {
   frame.x <= box.x <= frame.x + frame.width - box.width

@@ -1,4 +1,7 @@
 import test_tabs { BrowserTab, css, open_tab, role }
+import ../growing/species { Stock }
+import ../lesson { Lesson }
+import ../opening { open_lesson }
 
 with test_tabs
 
@@ -95,6 +98,26 @@ test "suggestions add cuttings, keep the owner's notes and stop at the parent's 
   expect tab.is_visible("The parent can't spare another cutting that meets your requirements.")
   tab.click("Undo")
   expect figures(tab) == ["4", "2", "1", "20 of 30"]
+}
+
+test "suggestions leave the parent its lowest nodes, even if it needs no leaves" {
+  tab = open_lesson(Lesson { stock: Stock { species: :jade, age: :young, seed: 2 } })
+  tab.type("Leaves the parent needs", "0")
+  tab.click("Suggest cuts")
+  expect figures(tab) == ["6", "2", "0", "4 of 35"] and not tab.is_visible(role(:alert))
+  expect tab.texts(css(".step h3")).last() == "Stem B, where it leaves stem A"
+  expect tab.count(css(".stage .fate-parent .node")) == 2
+  tab.click("Suggest cuts")
+  expect tab.is_visible("The parent can't spare another cutting that meets your requirements.")
+  expect figures(tab) == ["6", "2", "0", "4 of 35"]
+}
+
+test "suggestions take no stem off at the soil, though the parent could spare its leaves" {
+  tab = open_lesson(Lesson { stock: Stock { species: :coleus, age: :mature, seed: 2 } })
+  tab.click("Suggest cuts")
+  expect tab.texts(css(".step h3")).filter(place => place.contains("just above the soil")) == []
+  expect figures(tab) == ["11", "4", "0", "14 of 62"]
+  expect tab.count(css(".stage .fate-parent .node")) == 8
 }
 
 test "pointing at a row picks out its piece in the drawing" {
