@@ -20,6 +20,16 @@ pub fn with_suggestions(plant: Plant, given: [NodeId], wanted: Requirements) -> 
   // Nothing is suggested that would leave the parent too few leaves.
   claim result.size == given.size or not Guide(plant, result, wanted).is_parent_short
 
+  // No stem is cut just above the soil, unless the owner has done that herself.
+  claim every id in result[given.size..] {
+    id < plant.nodes.size and plant.nodes[id].below is not none
+  }
+
+  // So each stem that she has left in the soil keeps its lowest node, to grow back from.
+  claim every id in Guide(plant, given, wanted).parent_nodes {
+    if plant.nodes[id].below is none { Guide(plant, result, wanted).parent_nodes.has(id) }
+  }
+
   // No new cut goes through a piece that the owner has already cut off.
   claim every id in result[given.size..] { Guide(plant, given, wanted).parent_nodes.has(id) }
 
