@@ -90,6 +90,9 @@ pub fn divide(plant: Plant, cuts: [NodeId]) -> Division {
   }
 
   claim every id in result.parent { cut_below(plant, cuts, id) is none }
+  claim every id in 0..plant.nodes.size {
+    if cut_below(plant, cuts, id) is none { result.parent.has(id) }
+  }
 
   // The cuts go from the tips inward, and nobody is asked to cut a stem that has already come off.
   claim every later in 0..result.pieces.size {
@@ -113,6 +116,10 @@ pub fn divide(plant: Plant, cuts: [NodeId]) -> Division {
     invariant every id in attached { id < plant.nodes.size }
     invariant every id in attached {
       every made in 0..done { cut_below(plant, cuts, id) != order[made] }
+    }
+
+    invariant every id in 0..plant.nodes.size {
+      if cut_below(plant, cuts, id) is none { attached.has(id) }
     }
 
     invariant every piece in pieces {

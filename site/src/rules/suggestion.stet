@@ -4,6 +4,8 @@ import ./plant { NodeId, Plant }
 import ./requirements { Requirements }
 
 spec fn can_spare(plant: Plant, cuts: [NodeId], cut: NodeId, wanted: Requirements) -> Bool {
+  if cut >= plant.nodes.size or plant.nodes[cut].below is none { return false }
+
   after = Guide(plant, cuts + [cut], wanted)
   after.cuttings == Guide(plant, cuts, wanted).cuttings + 1 and not after.is_parent_short
 }
@@ -33,7 +35,8 @@ pub fn with_suggestions(plant: Plant, given: [NodeId], wanted: Requirements) -> 
   // No new cut goes through a piece that the owner has already cut off.
   claim every id in result[given.size..] { Guide(plant, given, wanted).parent_nodes.has(id) }
 
-  // She's only told that the parent can't spare a cutting if no cut on it would give one.
+  // She's only told that the parent can't spare a cutting if no cut above the lowest nodes
+  // would give one.
   claim if result.size == given.size {
     every id in Guide(plant, given, wanted).parent_nodes { not can_spare(plant, given, id, wanted) }
   }
@@ -45,6 +48,8 @@ pub fn with_suggestions(plant: Plant, given: [NodeId], wanted: Requirements) -> 
     invariant if cuts.size == given.size {
       cuts == given and every passed in places[..at] { not can_spare(plant, given, passed, wanted) }
     }
+
+    if plant.nodes[id].below is none { continue }
 
     tried = cuts + [id]
     trial = Guide(plant, tried, wanted)

@@ -8,6 +8,12 @@ test "cuttings are taken from the tips until the parent can spare no more" {
   expect with_suggestions(forked_plant(), [], Requirements { parent_leaves: 0 }) == [3, 6, 1]
 }
 
+test "the owner's cut at the soil is kept, and no other is suggested" {
+  wanted = Requirements { min_nodes: 1, min_leaves: 2, parent_leaves: 0 }
+  expect with_suggestions(forked_plant(), [0], wanted) == [0]
+  expect with_suggestions(forked_plant(), [8], wanted) == [8, 4, 6, 2]
+}
+
 test "the owner's own pieces stay as they are, and no waste is added" (
   sprouts: List<(Reach, LeafCount)>,
   cuts: List<SmallId>,
