@@ -2,6 +2,7 @@ import test_tabs { BrowserTab, css, role }
 import ../growing/species { Stock }
 import ../lesson { Lesson }
 import ../opening { open_lesson }
+import ../rules/requirements { Requirements }
 
 with test_tabs
 
@@ -40,4 +41,16 @@ test "cutting off the parent's last node is warned of, before the click and afte
 
   tab.click(lowest)
   expect_warnings_everywhere(tab, [])
+}
+
+test "the page says that the parent has no node just when none is drawn, whatever it needs" {
+  set_time_limit(120s)
+  wanted = Requirements { parent_leaves: each(0, 12) }
+  tab = open_lesson(Lesson { stock: Stock { species: :coleus, age: :young, seed: 1 }, wanted })
+
+  // These go through every set of cuts on the four lowest stems, two of which grow from the soil.
+  for id in [0, 1, 0, 2, 0, 1, 0, 3, 0, 1, 0, 2, 0, 1, 0] {
+    tab.press_in(css("#stem-{id}"), "enter")
+    expect tab.screen().contains(no_node) == (tab.count(css(".stage .fate-parent .node")) == 0)
+  }
 }
