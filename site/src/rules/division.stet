@@ -89,7 +89,7 @@ pub fn divide(plant: Plant, cuts: [NodeId]) -> Division {
     every id in piece.nodes { cut_below(plant, cuts, id) == piece.cut }
   }
 
-  claim every id in result.parent { cut_below(plant, cuts, id) is none }
+  claim every id in result.parent { id < plant.nodes.size and cut_below(plant, cuts, id) is none }
   claim every id in 0..plant.nodes.size {
     if cut_below(plant, cuts, id) is none { result.parent.has(id) }
   }

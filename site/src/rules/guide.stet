@@ -1,5 +1,5 @@
 // The cutting guide, which has every figure that the page shows or prints.
-import ./division { divide }
+import ./division { cut_below, divide }
 import ./plant { NodeId, Plant, leaves_among }
 import ./requirements { Requirements, Tally, Verdict }
 
@@ -20,6 +20,7 @@ pub data Guide {
   cuttings: Int,
   pots: Int,
   is_parent_short: Bool,
+  is_parent_gone: Bool,
 }
 
 fn tally_of(plant: Plant, nodes: [NodeId]) -> Tally {
@@ -93,6 +94,7 @@ pub fn Guide.new(plant: Plant, cuts: [NodeId], wanted: Requirements) -> Guide {
   }
 
   claim result.is_parent_short == (result.parent.leaves < wanted.parent_leaves)
+  claim result.is_parent_gone == result.parent_nodes.is_empty()
 
   division = divide(plant, cuts)
   var steps = List<Step>(), cuttings: Size = 0
@@ -119,9 +121,36 @@ pub fn Guide.new(plant: Plant, cuts: [NodeId], wanted: Requirements) -> Guide {
     cuttings,
     pots: wanted.pots_for(cuttings),
     is_parent_short: parent.leaves < wanted.parent_leaves,
+    is_parent_gone: parent.nodes == 0,
   }
 }
 
 pub fn Guide.step_at(self, cut: NodeId) -> Step? { @steps.first_where(step => step.cut == cut) }
 
 pub fn Guide.waste(self) -> Int { @steps.size - @cuttings }
+
+spec fn is_all_cut_at_soil(plant: Plant, cuts: [NodeId]) -> Bool {
+  every id in 0..plant.nodes.size { plant.nodes[id].below is not none or cuts.has(id) }
+}
+
+// Whatever the requirements, there's a warning just when no stem is left in the soil.
+pub proof fn warns_when_no_stem_is_left(plant: Plant, cuts: [NodeId], wanted: Requirements) {
+  claim Guide(plant, cuts, wanted).is_parent_gone == is_all_cut_at_soil(plant, cuts)
+
+  parent = divide(plant, cuts).parent
+  if is_all_cut_at_soil(plant, cuts) {
+    if parent.first() is some(id) { all_comes_off(plant, cuts, id) }
+  } else {
+    prove every id in 0..plant.nodes.size {
+      plant.nodes[id].below is not none or cuts.has(id) or parent.has(id)
+    }
+  }
+}
+
+proof fn all_comes_off(plant: Plant, cuts: [NodeId], id: NodeId) {
+  require id < plant.nodes.size and is_all_cut_at_soil(plant, cuts)
+  decreases id
+  claim cut_below(plant, cuts, id) is not none
+
+  if plant.nodes[id].below is some(below) { all_comes_off(plant, cuts, below) }
+}

@@ -42,3 +42,11 @@ test "a plant that's too small gets the warning before any cut" {
   expect Guide(forked_plant(), [], Requirements { ..wanted, parent_leaves: 12 }).is_parent_short
   expect Guide(Plant(), [0], wanted).is_parent_short
 }
+
+test "the parent is gone when its last node is, and not when its last leaf is" {
+  needing_none = Requirements { ..wanted, parent_leaves: 0 }
+  leafless = Guide(forked_plant(), [1, 8], needing_none)
+  expect leafless.parent == Tally { nodes: 1, leaves: 0 } and not leafless.is_parent_gone
+  gone = Guide(forked_plant(), [0, 8], needing_none)
+  expect gone.is_parent_gone and not gone.is_parent_short
+}

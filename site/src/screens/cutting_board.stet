@@ -72,6 +72,8 @@ pub view CuttingBoard(edit aim: NodeId?) {
 view Consequence(trial: Guide, is_marked: Bool) {
   if is_marked {
     "Click the stem again to mend it."
+  } else if trial.is_parent_gone and not session.guide.is_parent_gone {
+    <strong class="danger">"The parent would have no node left to grow from."</strong>
   } else if trial.is_parent_short {
     <strong class="danger">
       "The parent would keep only {wording.leaves(trial.parent.leaves)}."

@@ -18,16 +18,23 @@ pub view Summary() {
 }
 
 pub view ParentWarning() {
-  if not session.guide.is_parent_short { return }
+  guide = session.guide
+
+  if not guide.is_parent_gone and not guide.is_parent_short { return }
 
   is_too_small = session.specimen.plant.leaf_count() < session.wanted.parent_leaves
 
   <p class="parent-warning" role="alert">
     <Icon name={icons.triangle_alert}/>
     <span>
-      <strong>"The parent keeps too few leaves. "</strong>
-      "It's left with {wording.leaves(session.guide.parent.leaves)}, and needs {session.wanted.parent_leaves}. "
-      if is_too_small { "This plant has too few even uncut." } else { "Take less from it." }
+      if guide.is_parent_gone {
+        <strong>"The parent has no node left to grow from. "</strong>
+      }
+      if guide.is_parent_short {
+        <strong>"The parent keeps too few leaves. "</strong>
+        "It's left with {wording.leaves(guide.parent.leaves)}, and needs {session.wanted.parent_leaves}. "
+        if is_too_small { "This plant has too few even uncut." } else { "Take less from it." }
+      }
     </span>
   </p>
 }
