@@ -38,6 +38,14 @@ test "a lesson that an earlier version saved is opened, and can be changed" {
   expect (tab.value("Note on cut 1"), tab.value("Cuttings to a pot")) == ("Let it dry.", "5")
 }
 
+test "one click on Grow another doesn't lose the notes" {
+  tab = open_tab("/")
+  tab.click("Grow another")
+  tab.reload()
+  expect cut_count(tab) == 5
+  expect tab.value("Note on cut 5") == "The usual mistake: a pretty leaf, but only one node."
+}
+
 test "Undo brings back a cut with its note, and Redo removes it again" {
   tab = open_tab("/")
   expect tab.is_disabled("Undo")
