@@ -1,4 +1,6 @@
 import test_tabs { BrowserTab, css, open_tab }
+import ./lesson { Cut }
+import ./opening { open_lesson }
 
 with test_tabs
 
@@ -44,6 +46,24 @@ test "one click on Grow another doesn't lose the notes" {
   tab.reload()
   expect cut_count(tab) == 5
   expect tab.value("Note on cut 5") == "The usual mistake: a pretty leaf, but only one node."
+}
+
+// It finds the controls on the page, so that one that's added later is tried too.
+test "no one button or menu drops a note, unless it removes just that note's cut" {
+  set_time_limit(120s)
+  mine = Lesson { ..example_lesson(), cuts: [Cut { node: 26 }, Cut { node: 14, note: "Mine." }] }
+  tab = open_lesson(mine)
+  buttons = tab.texts(css(".workspace button:not(.step *)")).filter(it => not it.is_empty())
+  choices = tab.texts(css(".toolbar option"))
+  control = each(buttons + choices)
+  if buttons.has(control) {
+    tab.click(control)
+  } else {
+    tab.type(css(".toolbar select", showing: control), control)
+  }
+
+  tab.reload()
+  expect tab.count(css("#note-14")) == 1 and tab.value(css("#note-14")) == "Mine."
 }
 
 test "Undo brings back a cut with its note, and Redo removes it again" {
