@@ -6,6 +6,7 @@ import widgets/tooltips
 import ./screens/marking { Marking }
 import ./screens/printout { Printout }
 import ./screens/rehearsal { Rehearsal }
+import ./screens/wipe_question { WipeQuestion }
 import ./session
 import ./sharing { LinkOpener }
 
@@ -59,6 +60,7 @@ view Page() {
         <div class.paper-only={@screen != :guide}><Printout/></div>
       </tabs.Panel>
     </main>
+    <WipeQuestion/>
     <LinkOpener/>
     <toasts.ToastList/>
     <tooltips.Tooltips/>

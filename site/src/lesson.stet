@@ -59,10 +59,44 @@ pub fn Lesson.set_note(edit self, node: NodeId, note: Str) {
   }
 }
 
-// Cuts only make sense on the plant that they were marked on.
-pub fn Lesson.replant(edit self, stock: Stock) {
-  claim @stock == stock and @wanted == old @wanted
-  claim if stock == old @stock { @cuts == old @cuts } else { @cuts.is_empty() }
+// The changes that take away every cut at once.
+pub type Wipe = clear | replant(Stock)
 
-  if stock != @stock { (@stock, @cuts) = (stock, []) }
+pub fn Lesson.notes_lost_to(self, wipe: Wipe) -> Int {
+  if wipe == :replant(@stock) { 0 } else { @cuts.count(cut => not cut.note.is_blank()) }
+}
+
+// Returns false, and changes nothing, if it would drop a note and the owner hasn't agreed to that.
+pub fn Lesson.wipe(edit self, wipe: Wipe, is_agreed: Bool) -> Bool {
+  claim result == (is_agreed or (old self).notes_lost_to(wipe) == 0)
+  claim result or identical(self, old self)
+
+  // Unless she has agreed, all that she wrote is still there, on the plant that it was about.
+  claim is_agreed or every cut in old @cuts {
+    cut.note.is_blank() or (@cuts.has(cut) and @stock == old @stock)
+  }
+
+  // She's told just how many notes go.
+  claim if result {
+    (old self).notes_lost_to(wipe)
+      == (old @cuts).count(cut => not cut.note.is_blank())
+        - @cuts.count(cut => not cut.note.is_blank())
+  }
+
+  claim if result and wipe == :clear { identical(self, Lesson { ..old self, cuts: [] }) }
+  claim if result and wipe is :replant(stock) {
+    @stock == stock
+      and @wanted == old @wanted
+      and if stock == old @stock { @cuts == old @cuts } else { @cuts.is_empty() }
+  }
+
+  if not is_agreed and @notes_lost_to(wipe) > 0 { return false }
+
+  match wipe {
+    :clear => @cuts.clear()
+    // Cuts only make sense on the plant that they were marked on.
+    :replant(stock) => if stock != @stock { (@stock, @cuts) = (stock, []) }
+  }
+
+  true
 }

@@ -17,8 +17,8 @@ test "a note stays with its cut as others come and go" {
 
 test "only a different plant clears the cuts" {
   var lesson = with_two_cuts()
-  lesson.replant(jade)
+  expect lesson.wipe(:replant(jade), is_agreed: false)
   expect lesson == with_two_cuts()
-  lesson.replant(Stock { ..jade, seed: 2 })
+  expect lesson.wipe(:replant(Stock { ..jade, seed: 2 }), is_agreed: true)
   expect lesson.cuts.is_empty() and lesson.stock.seed == 2
 }

@@ -6,7 +6,7 @@ import widgets/toasts
 import ./example { example_lesson }
 import ./growing/growth { grow }
 import ./growing/species { Stock, seed_count }
-import ./lesson { Lesson }
+import ./lesson { Lesson, Wipe }
 import ./rules/guide { Guide }
 import ./rules/plant { NodeId }
 import ./rules/requirements { Requirements }
@@ -14,6 +14,9 @@ import ./rules/suggestion { with_suggestions }
 
 // A run of small changes that Undo takes back together.
 type Gesture = typing(NodeId) | sliding
+
+// A wipe that's waiting for the owner's answer, and the lesson that she was asked `about`.
+pub data Question { wipe: Wipe, about: Lesson }
 
 // Of the browser's areas, only `:unsent` outlasts a crash.
 live store =
@@ -24,6 +27,7 @@ live earlier_store = storage.slot("lesson", example_lesson())
 
 var history = History<Lesson>.new()
 var gesture: Gesture? = none
+pub var question: Question? = none
 
 pub live lesson = @store.found else @earlier_store.value
 
@@ -85,25 +89,51 @@ pub fn suggest_cuts() {
   change(it => for node in suggested { it.add_cut(node) })
 }
 
-pub fn clear_cuts() { change(it => it.cuts.clear()) }
-
 pub fn set_note(node: NodeId, note: Str) {
   change(it => it.set_note(node, note), part_of: :typing(node))
 }
 
 pub fn set_wanted(chosen: Requirements) { change(it => it.wanted = chosen, part_of: :sliding) }
 
-pub fn replant(chosen: Stock) {
-  if chosen != @stock and not @cuts.is_empty() {
-    toasts.show("Here's a new plant. Undo brings back the last one, with its cuts.")
-  }
+pub fn clear_cuts() { wipe_or_ask(:clear) }
 
-  change(it => it.replant(chosen))
-}
+pub fn replant(chosen: Stock) { wipe_or_ask(:replant(chosen)) }
 
 pub fn grow_another() {
   other_seed = (@stock.seed + 1 + Random.below(seed_count - 1)) % seed_count
   replant(Stock { ..@stock, seed: other_seed })
+}
+
+fn wipe_or_ask(wipe: Wipe) {
+  // Another tab may have written a note that this one hasn't heard of yet.
+  @store.read_again()
+  if not try_wipe(wipe, is_agreed: false) { @question = Question { wipe, about: @lesson } }
+}
+
+pub fn agree() {
+  asked = @question.take() else return
+  @store.read_again()
+  if asked.about == @lesson { _ = try_wipe(asked.wipe, is_agreed: true) }
+}
+
+pub fn decline() { @question = none }
+
+task withdraw_question {
+  restart on @lesson
+
+  if @question?.about != @lesson { decline() }
+}
+
+fn try_wipe(wipe: Wipe, is_agreed: Bool) -> Bool {
+  var wiped = copy @lesson
+  if not wiped.wipe(wipe, is_agreed) { return false }
+
+  if wiped.stock != @stock and not @cuts.is_empty() {
+    toasts.show("Here's a new plant. Undo brings back the last one, with its cuts.")
+  }
+
+  change(it => it = copy wiped)
+  true
 }
 
 pub fn open(shared: Lesson) { change(it => it = shared) }

@@ -54,12 +54,11 @@ test "no one button or menu drops a note, unless it removes just that note's cut
   mine = Lesson { ..example_lesson(), cuts: [Cut { node: 26 }, Cut { node: 14, note: "Mine." }] }
   tab = open_lesson(mine)
   buttons = tab.texts(css(".workspace button:not(.step *)")).filter(it => not it.is_empty())
-  choices = tab.texts(css(".toolbar option"))
-  control = each(buttons + choices)
-  if buttons.has(control) {
-    tab.click(control)
+  if each(true, false) {
+    tab.click(each(buttons))
   } else {
-    tab.type(css(".toolbar select", showing: control), control)
+    menu = ".toolbar select:nth-of-type({each(1..=tab.count(css(".toolbar select")))})"
+    tab.type(css(menu), each(tab.texts(css("{menu} option"))))
   }
 
   tab.reload()

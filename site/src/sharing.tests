@@ -3,6 +3,7 @@ import test_tabs { css, open_tab }
 fn link_to_jade() -> Text {
   tab = open_tab("/", browser: "owner")
   tab.type("Species", "Jade plant")
+  tab.click("Drop my notes")
   tab.press_in("Stem A, between nodes 1 and 2", "enter")
   tab.type("Note on cut 1", "Dry it 2–3 days & don't water #1 🌱")
   tab.click("Cutting guide")

@@ -26,6 +26,7 @@ test "a click just above a fork cuts the stem that was clicked" {
   tab = open_tab("/")
   tab.set_reduced_motion(true)
   tab.click("Clear")
+  tab.click("Drop my notes")
   point_low_on(tab, grow(example_lesson().stock), 10)
   tab.pointer_down()
   tab.pointer_up()
@@ -38,6 +39,7 @@ test "the pointer finds the stem that it's on, for every stem of every species" 
   tab = open_tab("/")
   tab.set_reduced_motion(true)
   tab.click("Clear")
+  tab.click("Drop my notes")
   tab.type("Species", grown.species.label)
   for id in grown.plant.ids() {
     point_low_on(tab, grown, id)
@@ -117,6 +119,7 @@ test "the zoomed picture stays still under the pointer, and a new plant is shown
   tab.click(stem)
   expect tab.is_focused(stem) and tab.bounding_box(picture) == zoomed and zoomed != whole
   tab.click("Grow another")
+  tab.click("Drop my notes")
   expect tab.bounding_box(picture) == whole
 }
 

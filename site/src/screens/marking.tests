@@ -84,6 +84,7 @@ test "a note follows its cut when the numbers change" {
 test "clearing the cuts leaves the whole plant as the parent" {
   tab = open_tab("/")
   tab.click("Clear")
+  tab.click("Drop my notes")
   expect figures(tab) == ["0", "0", "0", "30 of 30"]
   expect tab.has_text(css(".cuts"), "No cuts yet.") and tab.is_disabled("Clear")
 }

@@ -23,6 +23,7 @@ test "the guide has the numbered cuts, the notes and the pots" {
 test "the table accounts for a plant whose leaves and nodes differ, and the guide warns" {
   tab = open_tab("/")
   tab.type("Species", "Coleus")
+  tab.click("Drop my notes")
   tab.type("Size", "Young")
   tab.type("Leaves a cutting needs", "3")
   for place in [
@@ -43,6 +44,7 @@ test "the table accounts for a plant whose leaves and nodes differ, and the guid
 test "a guide with no cuts says so" {
   tab = open_tab("/")
   tab.click("Clear")
+  tab.click("Drop my notes")
   tab.click("Cutting guide")
   expect tab.is_visible("No cuts are marked on this plant yet.") and tab.is_visible("Expect 0 pots")
 }

@@ -38,6 +38,7 @@ test "it copes when another tab clears the cuts midway" {
   staff.click("Rehearse")
   staff.click("Make all")
   owner.type("Size", "Young")
+  owner.click("Drop my notes")
   expect staff.is_visible("There's nothing to rehearse yet. Mark some cuts first.")
   expect staff.count(css(".stage .fate-parent .node")) == 18
 }
