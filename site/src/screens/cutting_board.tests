@@ -6,6 +6,8 @@ import ../growing/specimen { Specimen }
 
 with test_tabs
 
+const picture = role(:group, "Places to cut")
+
 test "a click cuts a stem, and another mends it" {
   tab = open_tab("/")
   tab.click("Stem J, where it leaves stem C")
@@ -19,7 +21,7 @@ test "a click cuts a stem, and another mends it" {
 // Points a quarter of the way along a stem of an uncut plant.
 fn point_low_on(tab: BrowserTab, grown: Specimen, id: NodeId) {
   spot = scene.whole(grown).parent.place(grown.joints[id].stem.first_half().middle())
-  tab.point_at(role(:group, "Places to cut"), spot.x, spot.y)
+  tab.point_at(picture, spot.x, spot.y)
 }
 
 test "a click just above a fork cuts the stem that was clicked" {
@@ -51,6 +53,23 @@ test "a double click makes one cut" {
   tab = open_tab("/")
   tab.double_click("Stem J, where it leaves stem C")
   expect tab.count(css(".stage .cut-mark")) == 6
+}
+
+test "a double click on a stem cuts it and doesn't zoom, and one on the background only zooms" {
+  tab = open_tab("/")
+  whole = tab.bounding_box(picture)
+  tab.double_click("Stem A, just above the soil")
+  wait(1s)
+  expect tab.bounding_box(picture) == whole
+  expect tab.texts(css(".summary dd")) == ["5", "2", "1", "16 of 30"]
+  expect (tab.count(css(".stage .cut-mark")), tab.count(css(".stage .fate-parent .node")))
+    == (6, 18)
+  expect not tab.is_visible(role(:alert))
+
+  tab.point_at(picture, 150.0, 80.0)
+  tab.double_click(picture)
+  wait(1s)
+  expect tab.bounding_box(picture).width > whole.width and tab.count(css(".stage .cut-mark")) == 6
 }
 
 test "pointing at a stem shows what a cut there would take, up to the other cuts" {
@@ -110,7 +129,7 @@ test "every stem that the keyboard reaches is in view at full zoom, in a frame o
 }
 
 test "the zoomed picture stays still under the pointer, and a new plant is shown whole" {
-  (picture, stem) = (role(:group, "Places to cut"), "Stem G, where it leaves stem C")
+  stem = "Stem G, where it leaves stem C"
   tab = open_tab("/")
   tab.set_reduced_motion(true)
   whole = tab.bounding_box(picture)
