@@ -1,4 +1,4 @@
-import test_tabs { BrowserTab, css, open_tab, role, wait }
+import test_tabs { BoundingBox, BrowserTab, css, open_tab, role, wait }
 import ../example { example_lesson }
 import ../growing/growth { grow }
 import ../growing/species { Species, Stock }
@@ -70,6 +70,43 @@ test "a double click on a stem cuts it and doesn't zoom, and one on the backgrou
   tab.double_click(picture)
   wait(1s)
   expect tab.bounding_box(picture).width > whole.width and tab.count(css(".stage .cut-mark")) == 6
+}
+
+// Presses the middle of a stem of the example, or a point to one side, and says what the page is
+// then like. The stem has to grow from the parent.
+fn after_presses(count: Int, id: NodeId, aside: F64, is_touch: Bool) -> (Text, BoundingBox, Bool) {
+  grown = grow(example_lesson().stock)
+  stem = grown.joints[id].stem
+  spot = scene.whole(grown).parent.place(stem.middle().toward(stem.middle_heading() + 90.0, aside))
+  tab = open_tab("/", browser: "{count} presses")
+  tab.set_reduced_motion(true)
+
+  // Numbers are at their largest on a phone, where a new one appears over the edge of its stem.
+  tab.resize(560, 900)
+  if is_touch {
+    for _ in 0..count {
+      tab.finger_down(picture, spot.x, spot.y)
+      tab.finger_up()
+    }
+  } else if count == 1 {
+    tab.point_at(picture, spot.x, spot.y)
+    tab.pointer_down()
+    tab.pointer_up()
+  } else {
+    tab.point_at(picture, spot.x, spot.y)
+    tab.double_click(picture)
+  }
+
+  wait(1s)
+  expect tab.is_enabled("Undo")
+  (tab.screen(), tab.bounding_box(picture), tab.is_focused(css("#stem-{id}")))
+}
+
+test "a double click or tap does just what one does, across the width of a stem, cut or not" {
+  set_time_limit(120s)
+  (id, aside) = each((5, -14.0), (5, 0.0), (5, 14.0), (20, 0.0))
+  is_touch = each(false, true)
+  expect after_presses(2, id, aside, is_touch) == after_presses(1, id, aside, is_touch)
 }
 
 test "pointing at a stem shows what a cut there would take, up to the other cuts" {
