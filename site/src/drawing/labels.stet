@@ -21,11 +21,13 @@ pub view Labels(labeling: Labeling, current: Int = Int.max_value(), on.pick: Nod
         <text class="stem-letter">"{letter.name}"</text>
       </Posed>
     }
+    // A number can appear under a double click on a stem, whose second press leaves the focus alone.
     for mark in labeling.marks key mark.step.cut {
       <CutMark
         mark={mark}
         class.later={mark.step.number > current}
-        on.click={on.pick(mark.step.cut)}
+        on.mousedown={event.prevent_default()}
+        on.click={if event.click_count < 2 { on.pick(mark.step.cut) }}
       />
     }
   </g>

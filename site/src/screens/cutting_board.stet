@@ -1,5 +1,6 @@
 // The drawing on which cuts are marked, by pointer or by keyboard.
 import browser
+import extra/gestures { Taps }
 import extra/zoomable { Zoom, Zoomable }
 import ../drawing/labeling { Labeling }
 import ../drawing/labels { Labels }
@@ -19,6 +20,10 @@ const reach = 17.0
 // `aim` is the stem that the pointer or the keyboard is on.
 pub view CuttingBoard(edit aim: NodeId?) {
   var zoom = Zoom()
+  var zoom_at_press = Zoom()
+  var taps = Taps()
+  var was_stem_clicked = false
+  var is_second_tap = false
   live layout = scene.pulled_apart(session.specimen, session.guide)
   live labeling = Labeling(session.specimen, @layout, session.guide.steps)
   live trial = @aim.map(id => Guide(session.specimen.plant, session.cuts + [id], session.wanted))
@@ -37,7 +42,23 @@ pub view CuttingBoard(edit aim: NodeId?) {
     )
   }
 
-  <div class="picture" on.focusin={follow_focus()}>
+  // Zoomable zooms as the second press of a double click lifts, and can't be told not to. If the
+  // first was on a stem, this puts the zoom back before anything is drawn.
+  fn lift(event: PointerEvent) {
+    is_repeat = @taps.is_double(event) and @was_stem_clicked
+    if is_repeat { @zoom = @zoom_at_press }
+
+    // A mouse's clicks say which is the second, but a finger's may not.
+    @is_second_tap = is_repeat and event.touch
+    @was_stem_clicked = false
+  }
+
+  <div
+    class="picture"
+    on.focusin={follow_focus()}
+    on.pointerdown={@zoom_at_press = @zoom}
+    on.pointerup={lift(event)}
+  >
     <Zoomable label="The plant" fills={true} most={4.0} zoom={edit @zoom}>
       <svg viewBox="0 0 {scene.width} {scene.height}" role="group" aria-label="Places to cut">
         <Table/>
@@ -47,8 +68,18 @@ pub view CuttingBoard(edit aim: NodeId?) {
           made={session.guide.steps}
           lit={@piece?.nodes else []}
         />
-        <StemButtons layout={@layout} aim={edit @aim}/>
-        <Labels labeling={@labeling} class="clickable" on.pick={Window.focus("note-{value}")}/>
+        <g role="presentation" on.click={@was_stem_clicked = true}>
+          <StemButtons
+            layout={@layout}
+            aim={edit @aim}
+            on.pick={if not @is_second_tap { session.toggle_cut(value) }}
+          />
+        </g>
+        <Labels
+          labeling={@labeling}
+          class="clickable"
+          on.pick={if not @is_second_tap { Window.focus("note-{value}") }}
+        />
       </svg>
     </Zoomable>
   </div>
@@ -84,8 +115,14 @@ view Consequence(trial: Guide, is_marked: Bool) {
 }
 
 // The Tab key stops at only one stem, and the arrow keys go on from there.
-view StemButtons(layout: Scene, edit aim: NodeId?) {
+view StemButtons(layout: Scene, edit aim: NodeId?, on.pick: NodeId) {
   var tab_stop: NodeId = 0
+
+  fn click(id: NodeId, event: PointerEvent) {
+    // A finger has left the stem by now, and a second tap brings no focus event.
+    @aim = id
+    if event.click_count < 2 { on.pick(id) }
+  }
 
   fn press(id: NodeId, event: KeyEvent) {
     if event.key is "Enter" | " " {
@@ -110,7 +147,7 @@ view StemButtons(layout: Scene, edit aim: NodeId?) {
         tabindex={if id == @tab_stop { 0 } else { -1 }}
         aria-label={session.specimen.locate(id)}
         aria-pressed={session.cuts.has(id)}
-        on.click={if event.click_count < 2 { session.toggle_cut(id) }}
+        on.click={click(id, event)}
         on.keydown={press(id, event)}
         on.pointerenter={@aim = id}
         on.pointerleave={@aim = none}
