@@ -4,22 +4,15 @@ A page for showing new staff how to divide a stock plant before anyone picks up 
 
 It runs in the browser, with no server. It's written in Stet, whose pages are experimental, and has only been tried in Chromium.
 
-## Questions for the owner
-
-The brief doesn't settle these, so each says what the page does today.
-
-- **Should the page ask before it drops your notes?** *Clear*, *Grow another* and a change of species or size drop every cut and note at once. Undo brings them back, but not after a reload or a change in another tab. It could ask first, or keep several plants.
-- **Should a double-click on a stem cut, or zoom?** It does both, so zooming in on a cut that way mends it, and drops its note until you undo.
-- **May the parent be cut away altogether?** If it needs 0 leaves, you or *Suggest cuts* can leave it with no node to grow from, and there's no warning. It could always be made to keep one.
-- **Should *Suggest cuts* find the most cuttings?** It takes them from the highest tips first. With the usual requirements, about four plants in ten could give one more, and a very few two more.
-
 ## Using it
 
-- **Mark the cuts.** Point at a stem to see what would come off. Click to cut it, and again to mend it. Set your requirements, and write a note on any cut. *Suggest cuts* finds more cuttings on what's left of the parent.
-- **Rehearse.** Go through the cuts one at a time, and watch each piece go to its pot or to the compost. It starts over if a link or another tab changes the plant or its cuts.
-- **Cutting guide.** Print the numbered guide, or copy a link that holds the plant, the cuts and the notes.
+- **Mark the cuts.** Point at a stem to see what would come off. Click to cut it, and again to mend it. Set your requirements, and write a note on any cut. *Suggest cuts* finds more cuttings on what's left of the parent, from the highest tips first, so it may not find the most. Each piece has a line around it, which is solid for a cutting and dashed for waste. The parent has none.
+- **Rehearse.** Go through the cuts one at a time, and watch each piece go to its pot or to the compost. A cutting's lowest node is buried, and its roots grow from there. It starts over if a link or another tab changes the plant or its cuts.
+- **Cutting guide.** Print the numbered guide, which has the species' advice above its steps, or copy a link that holds the plant, the cuts and the notes.
 
-With a keyboard, Tab to the plant, move with the arrows and cut with Enter. Ctrl+Z undoes, and Ctrl+Shift+Z redoes. To zoom, pinch, double-click away from the stems or use the buttons. A zoomed picture follows the keyboard.
+With a keyboard, Tab to the plant, move with the arrows and cut with Enter. Ctrl+Z undoes, and Ctrl+Shift+Z redoes. To zoom, pinch, double-click away from the stems or use the buttons. A zoomed picture follows the keyboard. A double click or tap on a stem does what a single one does.
+
+*Clear*, *Grow another* and a change of species or size ask first if they'd drop a note that isn't blank, and say how many. The question closes, and drops nothing, if a link or another tab changes the lesson.
 
 The browser keeps one plant at a time, so copy its link if you want to come back to it after growing another. Undo goes back as far as the last reload, or the last change in another tab. If what's saved can't be read, the page opens with the example.
 
@@ -65,7 +58,7 @@ The brief leaves these open.
 - A cut goes between two nodes, and never through one. A leaf goes with its node.
 - A cutting needs at least one node, whatever the species, so leaf cuttings aren't covered.
 - Pots are filled in cutting order, and one that's part full counts. Nothing is taken off for cuttings that fail to root.
-- A parent that's short of leaves gets a warning, but the cut is allowed, since a mistake can be worth showing.
+- A parent that's short of leaves, or has no node left, gets a warning, but the cut is allowed, since a mistake can be worth showing.
 - A label with no room in its usual place turns aside or moves further out, and is never dropped or shrunk. It may cover a leaf, a stem or the edge of a node. A letter that's nearer to another node than to its own has a line to its own.
 
 ## The code
