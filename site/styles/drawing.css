@@ -22,10 +22,20 @@
 .plant .fate-waste { --blade: #bd9b69; --edge: #85653c; --marking: #dcc69b; --flame: #a5835a; --stem: #a98a5d }
 
 /* The layer is faded as a whole, so that a piece's circles merge into one shape. */
-.halos { opacity: 0.2 }
-.halo { fill: var(--fate); transition: fill 0.2s }
-.fate-parent .halo { fill: transparent }
-.plant .halo.lit { fill: var(--spotlight) }
+.halos { opacity: 0.3 }
+.halo { fill: transparent; transition: fill 0.2s }
+.halo.lit { fill: var(--spotlight) }
+
+/* A border is see-through, so that a leaf under it can still be counted. */
+.border { opacity: 0.72 }
+.border .clearing { color: var(--wall) }
+.border .line { color: color-mix(in srgb, var(--fate), light-dark(black, white) 70%) }
+.border .inside { color: color-mix(in srgb, var(--fate) 24%, var(--wall)) }
+.border :is(path, ellipse) { fill: none; stroke: currentColor; stroke-linecap: round }
+.border .inside ellipse { fill: currentColor }
+
+/* The dashes tell waste from a cutting in black and white. */
+.border .dashed :is(path, ellipse) { stroke-dasharray: 8 8; stroke-linecap: butt }
 
 /* labeling.stet keeps room for labels up to a --label-size of 1.5. */
 svg text { text-anchor: middle; dominant-baseline: central; user-select: none }

@@ -11,8 +11,6 @@
 .root { fill: none; stroke: #f7eed6; stroke-width: 1.8; stroke-dasharray: 1; stroke-dashoffset: 1 }
 .planted .root { stroke-dashoffset: 0 }
 
-.bench .halo:not(.lit) { fill: transparent }
-.bench .halos { opacity: 0.35 }
 :is(.cut-mark, .cut-line).later { --fate: light-dark(#8b938c, #79837c) }
 
 .playback { display: flex; gap: 0.5rem; padding: 1rem }

@@ -21,7 +21,8 @@ pub view Labels(labeling: Labeling, current: Int = Int.max_value(), on.pick: Nod
         <text class="stem-letter">"{letter.name}"</text>
       </Posed>
     }
-    // A number can appear under a double click on a stem, whose second press leaves the focus alone.
+    // A number can appear under a double click on a stem, whose second press leaves the focus
+    // alone.
     for mark in labeling.marks key mark.step.cut {
       <CutMark
         mark={mark}

@@ -2,6 +2,7 @@
 import ../growing/specimen { Joint, Specimen }
 import ../rules/guide { Step }
 import ../rules/plant { NodeId }
+import ./border { Border }
 import ./leaves { LeafDrawing }
 import ./parts { Posed, StockPot, path_of }
 import ./scene { Scene, table_top, width }
@@ -19,12 +20,37 @@ fn fate_after(made: [Step], node: NodeId?) -> Fate {
   fate_of(made[at])
 }
 
+// The parent's nodes come first, and then each piece's together, beginning with the one at its cut.
+// So a piece's border lies under its own leaves, and over those of the pieces that it overlaps.
+fn piece_by_piece(specimen: Specimen, made: [Step]) -> List<NodeId> {
+  cut_off = made.reversed().flat_map(step => step.nodes)
+  specimen.plant.ids().filter(id => not cut_off.has(id)) + cut_off
+}
+
 // `made` has the cuts that have been made, and the nodes in `lit` are picked out.
-pub view PlantDrawing(specimen: Specimen, layout: Scene, made: [Step], lit: [NodeId] = []) {
+pub view PlantDrawing(
+  specimen: Specimen,
+  layout: Scene,
+  made: [Step],
+  lit: [NodeId] = [],
+  has_borders: Bool = true,
+) {
   live fates = specimen.plant.ids().map(id => fate_after(made, id))
+  live leaf_order = if has_borders { piece_by_piece(specimen, made) } else { specimen.plant.ids() }
 
   <g class="plant species-{specimen.species.name}" aria-hidden="true">
     <Posed pose={layout.parent}><StockPot/></Posed>
+    for id in @leaf_order {
+      joint = specimen.joints[id]
+      <Posed pose={layout.poses[id]} class="fate-{@fates[id].name} shade-{id % 3}">
+        for step in made {
+          if has_borders and step.cut == id { <Border specimen={specimen} step={step}/> }
+        }
+        for index, leaf in joint.leaves key index {
+          <LeafDrawing species={specimen.species} leaf={leaf} node={joint.stem.end}/>
+        }
+      </Posed>
+    }
     <g class="halos">
       for id, joint in specimen.joints key id {
         <Posed pose={layout.poses[id]} class="fate-{@fates[id].name}">
@@ -32,13 +58,6 @@ pub view PlantDrawing(specimen: Specimen, layout: Scene, made: [Step], lit: [Nod
         </Posed>
       }
     </g>
-    for id, joint in specimen.joints key id {
-      <Posed pose={layout.poses[id]} class="fate-{@fates[id].name} shade-{id % 3}">
-        for index, leaf in joint.leaves key index {
-          <LeafDrawing species={specimen.species} leaf={leaf} node={joint.stem.end}/>
-        }
-      </Posed>
-    }
     for id, joint in specimen.joints key id {
       fate = fate_after(made, specimen.plant.nodes[id].below)
       <Posed pose={layout.pose_below(specimen, id)} class="fate-{fate.name}">

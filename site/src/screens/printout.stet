@@ -66,7 +66,8 @@ view Instructions() {
 
   <p class="method">
     <strong>"Cut in this order, from the tips inward, "</strong>
-    "with clean, sharp scissors. Nodes are the pale dots, and are counted from the base of each lettered stem."
+    "with clean, sharp scissors. Nodes are the pale dots, and are counted from the base of each lettered stem. "
+    "A cutting has a solid line around it, and waste has a dashed one."
   </p>
   <ol class="steps">
     for step in session.guide.steps {

@@ -62,6 +62,7 @@ view Bench(made: Size) {
         layout={@layout}
         made={@steps[..made]}
         lit={@steps.get(made)?.nodes else []}
+        has_borders={false}
       />
       <Furniture pots={session.guide.pots} made={@steps[..made]}/>
       <Labels labeling={@labeling} current={made + 1}/>
