@@ -21,7 +21,7 @@
 .ledger :is(th, td) { height: auto; padding: 0.3rem 0.45rem }
 .ledger tbody tr:last-child { font-weight: 700 }
 
-.method { margin: 0 0 0.75rem }
+.advice, .method { margin: 0 0 0.75rem }
 .printout .steps { margin: 0 }
 .printout .step { padding-inline: 0; border-top: 1px solid var(--border); border-radius: 0; break-inside: avoid }
 .tick-box { width: 1.1rem; height: 1.1rem; margin-top: 0.5rem; border: 1.5px solid var(--muted-foreground); border-radius: 3px }

@@ -26,6 +26,10 @@ pub view Printout() {
       <Diagram/>
       <Expectations/>
     </div>
+    <p class="advice">
+      <strong>"{session.stock.species.label}: "</strong>
+      <span>{session.stock.species.advice()}</span>
+    </p>
     <Instructions/>
   </article>
 }

@@ -1,4 +1,7 @@
 import test_tabs { css, open_tab, role }
+import ../growing/species { Species, Stock }
+import ../lesson { Cut, Lesson }
+import ../opening { open_lesson }
 
 with test_tabs
 
@@ -39,6 +42,26 @@ test "the table accounts for a plant whose leaves and nodes differ, and the guid
     == "Cuttings 13 24 Waste 1 2 Parent 4 6 Whole plant 18 32"
   expect tab.has_text(css(".expectations"), "at least 2 nodes and 3 leaves.")
   expect tab.has_text(role(:alert), "It's left with 6 leaves, and needs 12.")
+}
+
+test "the guide gives the rehearsal's advice for the species, above the steps" {
+  set_time_limit(120s)
+  stock = Stock { species: each(Species.all), age: :young, seed: 1 }
+  tab = open_lesson(Lesson { stock, cuts: [Cut { node: 5 }] })
+  tab.click("Rehearse")
+  advice = tab.texts(css(".primer dd:last-child"))[0]
+  tab.click("Cutting guide")
+  for is_printing in [false, true] {
+    tab.set_printing(is_printing)
+    expect tab.bounding_box(css(".printout span", text: advice)).y
+      < tab.bounding_box(css(".printout .steps")).y
+  }
+}
+
+test "the example's paper says that pothos sap irritates" {
+  tab = open_tab("/")
+  tab.set_printing(true)
+  expect tab.is_visible("Bury the lowest node, and keep the mix moist. The sap can irritate skin.")
 }
 
 test "a guide with no cuts says so" {
