@@ -8,8 +8,7 @@
 .nursery-pot .soil { stroke: #b9d6da; stroke-width: 4; stroke-linejoin: round }
 .nursery-pot rect { fill: var(--cutting) }
 .nursery-pot text { font-size: 15px; font-weight: 700; fill: var(--wall) }
-.root { fill: none; stroke: #f7eed6; stroke-width: 1.8; stroke-dasharray: 1; stroke-dashoffset: 1 }
-.planted .root { stroke-dashoffset: 0 }
+.root { fill: none; stroke: #f7eed6; stroke-width: 1.8; stroke-dasharray: 1 }
 
 :is(.cut-mark, .cut-line).later { --fate: light-dark(#8b938c, #79837c) }
 
@@ -28,5 +27,6 @@
 .primer dd { margin: 0; color: var(--muted-foreground) }
 
 @media (prefers-reduced-motion: no-preference) {
-  .planted .root { transition: stroke-dashoffset 1.4s 0.7s }
+  .root { animation: take-root 1.4s 0.7s backwards }
+  @keyframes take-root { from { stroke-dashoffset: 1 } }
 }

@@ -3,10 +3,19 @@ import ../growing/geometry { Point }
 import ../growing/specimen { Specimen }
 import ../rules/guide { Guide, Step }
 import ./pose { Area, Pose, outline }
-import ./scene { Scene, standing_in, table_top, width }
+import ./scene { Scene, height, standing_in, table_top, width }
 
 // A pot or the tub is drawn this deep, down from the middle of its rim.
 pub const vessel_depth = 64.0
+
+// A cutting's lowest node goes this far below the rim.
+const planting_depth = 18.0
+
+// A pot's cuttings are spaced evenly, across this much on each side of its middle.
+const spread = 31.0
+
+// The part of a pot that a buried node's cut ends stay in, measured from the middle of its rim.
+const pot_room = Area { left: -37.5, top: -vessel_depth, right: 37.5, bottom: 56.0 }
 
 const shelves_height = 250.0
 
@@ -44,33 +53,96 @@ pub fn after_cuts(specimen: Specimen, guide: Guide, made: Size) -> Scene {
   room = Area { left: 30.0, top: shelves_height + 40.0, right: 830.0, bottom: table_top }
   var layout = standing_in(room, specimen)
   for step in guide.steps[..made] {
-    vessel = if step.pot is some(number) { pot_on_shelf(number, guide.pots) } else { compost }
-    pose = planted_in(vessel, specimen, step, lean_of(step, guide), layout.parent.scale)
-    for id in step.nodes { layout.poses[id] = pose }
+    if step.pot is some(number) {
+      pot_up(edit layout, pot_on_shelf(number, guide.pots), specimen, step, guide)
+    } else {
+      pose = composted(specimen, step, lean_of(step, guide), layout.parent.scale)
+      for id in step.nodes { layout.poses[id] = pose }
+    }
   }
 
   layout
 }
 
+fn sharing(step: Step, guide: Guide) -> Int { guide.steps.count(other => other.pot == step.pot) }
+
 // The pieces that share a vessel fan out, between -1 on the left and 1 on the right.
 fn lean_of(step: Step, guide: Guide) -> F64 {
-  sharing = guide.steps.count(other => other.pot == step.pot)
   earlier = guide.steps.count(other => other.pot == step.pot and other.number < step.number)
-  F64(2 * earlier + 1) / F64(sharing) - 1.0
+  F64(2 * earlier + 1) / F64(sharing(step, guide)) - 1.0
+}
+
+fn heading_of_bulk(points: [Point]) -> F64 {
+  Point {}.heading_to(Point(points.sum(point => point.x), points.sum(point => point.y)))
 }
 
 // Stands a piece on its cut end, and shrinks it if it's too large for its place.
-fn planted_in(vessel: Vessel, specimen: Specimen, step: Step, lean: F64, max_scale: F64) -> Pose {
+fn composted(specimen: Specimen, step: Step, lean: F64, max_scale: F64) -> Pose {
   cut_end = specimen.joints[step.cut].stem.middle()
   points = outline(specimen, step.nodes).map(point => point.minus(cut_end))
-  bulk = Point(points.sum(point => point.x), points.sum(point => point.y))
-  turn = lean * 42.0 - Point {}.heading_to(bulk)
+  turn = lean * 42.0 - heading_of_bulk(points)
   reach = Area.around(points.map(point => point.turned(turn)))
+  scale = min(reach.scale_within(compost.headroom), max_scale)
+  Pose.putting(cut_end, compost.pose.place(Point(lean * 28.0, 5.0)), turn, scale)
+}
 
-  room = vessel.headroom
-  sideways = max(reach.left / room.left, reach.right / room.right)
-  upright = max(reach.top / room.top, reach.bottom / room.bottom)
-  scale = min(1.0 / max(sideways, upright), max_scale)
-  spot = vessel.pose.place(Point(lean * 28.0, 5.0))
-  Pose { at: spot.minus(cut_end.times(scale).turned(turn)), turn, scale }
+// Buries a cutting's lowest node. If that would bury others too, the rest of it is raised.
+fn pot_up(edit layout: Scene, pot: Vessel, specimen: Specimen, step: Step, guide: Guide) {
+  (lowest, lean) = (specimen.joints[step.cut], lean_of(step, guide))
+  node = lowest.stem.end
+  others = step.nodes.filter(id => id != step.cut).map(id => specimen.joints[id])
+  stumps = guide.steps
+    .filter(it => specimen.plant.nodes[it.cut].below == step.cut)
+    .map(it => specimen.joints[it.cut].stem.middle())
+
+  tips = others.map(it => it.stem.end) + stumps
+  bulk = tips.map(tip => tip.minus(node)) + [node.minus(lowest.stem.middle())]
+  turn = lean * 36.0 - heading_of_bulk(bulk)
+  upright = Pose.putting(node, Point {}, turn, 1.0)
+
+  // This is how far the other nodes reach below the lowest, with a little to spare.
+  var sag = -height
+  for other in others {
+    sag = max(sag, upright.place(other.stem.end).y + other.node_radius() + 12.0)
+  }
+
+  // It shrinks to fit above the pot, inside it, and between the other cuttings there.
+  spot = Point(lean * spread, planting_depth)
+  raised = Pose.putting(node, Point(0.0, -max(sag, 0.0)), turn, 1.0)
+  whole = Area.around(outline(specimen, step.nodes).map(point => raised.place(point)))
+  buried = Area.around((stumps + [lowest.stem.middle()]).map(point => upright.place(point)))
+  above = whole.scale_within(pot.headroom.seen_from(Point(spot.x * pot.pose.scale, 0.0)))
+  inside = min(buried.scale_within(pot_room.seen_from(spot)), 1.0)
+  between = spread / F64(sharing(step, guide)) / lowest.node_radius()
+  scale = min(min(above, layout.parent.scale), min(inside, between) * pot.pose.scale)
+
+  in_mix = pot.pose.place(spot)
+  rise = max(0.0, planting_depth * pot.pose.scale + sag * scale)
+  for id in step.nodes {
+    place = if id == step.cut { in_mix } else { in_mix.toward(0.0, rise) }
+    layout.poses[id] = Pose.putting(node, place, turn, scale)
+  }
+}
+
+// The plant as it's drawn in `layout`. The stems and leaves of each buried node reach up out of the
+// mix, so that the leaves don't hide its roots.
+pub fn as_potted(specimen: Specimen, guide: Guide, made: Size, layout: Scene) -> Specimen {
+  var potted = copy specimen
+  for step in guide.steps[..made] {
+    pot = pot_on_shelf(step.pot else continue, guide.pots)
+    (stem, pose) = (specimen.joints[step.cut].stem, layout.poses[step.cut])
+    for edit leaf in potted.joints[step.cut].leaves {
+      slant = 34.0 * (leaf.heading - stem.end_heading()).sign() + 16.0 * lean_of(step, guide)
+      leaf.heading = slant - pose.turn
+      leaf.stalk = (planting_depth * pot.pose.scale / pose.scale + 8.0) / slant.to_radians().cos()
+    }
+
+    for id in step.nodes {
+      if specimen.plant.nodes[id].below == step.cut {
+        potted.joints[id].stem.start = layout.poses[id].point_at(pose.place(stem.end))
+      }
+    }
+  }
+
+  potted
 }

@@ -1,5 +1,4 @@
 import test_tabs { BoundingBox, css, open_tab }
-import ../growing/growth { grow }
 import ../growing/species { Stock }
 import ../lesson { Lesson }
 import ../opening { open_lesson }

@@ -1,9 +1,13 @@
-// The shelves, the pots and the compost tub. They're drawn over the plant, to hide the cut ends.
+// The shelves, the pots and the compost tub.
+import ../growing/specimen { Specimen }
 import ../rules/guide { Step }
 import ./bench { compost, pot_on_shelf, vessel_depth }
 import ./parts { Posed }
+import ./pose { Pose }
+import ./scene { Scene }
 
-pub view Furniture(pots: Int, made: [Step]) {
+// The pots are clear, so they're drawn behind the plant, whose buried nodes then show.
+pub view Pots(pots: Int, specimen: Specimen, layout: Scene, made: [Step]) {
   for number in 1..=pots {
     vessel = pot_on_shelf(number, pots)
     plank = vessel.headroom.width() / vessel.pose.scale + 4.0
@@ -12,6 +16,18 @@ pub view Furniture(pots: Int, made: [Step]) {
       <NurseryPot number={number} is_planted={made.any(step => step.pot == number)}/>
     </Posed>
   }
+  for step in made {
+    pot = pot_on_shelf(step.pot else continue, pots).pose
+    node = layout.poses[step.cut].place(specimen.joints[step.cut].stem.end)
+
+    // Roots near a pot's side turn toward its middle.
+    turn = (node.x - pot.at.x) / pot.scale * 0.5
+    <Roots pose={Pose { at: node, turn, scale: (pot.scale + layout.poses[step.cut].scale) / 2.0 }}/>
+  }
+}
+
+// It's drawn over the plant, to hide the cut ends.
+pub view CompostTub() {
   <Posed pose={compost.pose}>
     <path class="tub" d="M-66 0L-56 {vessel_depth}H56L66 0Z"/>
     <rect class="tub-rim" x="-71" y="-3" width="142" height="11" rx="5"/>
@@ -19,15 +35,21 @@ pub view Furniture(pots: Int, made: [Step]) {
   </Posed>
 }
 
-// It's a clear pot, in which roots appear once it has a cutting.
+// Its label is on the edge of the shelf, where it hides nothing.
 view NurseryPot(number: Int, is_planted: Bool) {
   <g class="nursery-pot" class.planted={is_planted}>
-    <path class="soil" d="M-38 8L-29 {vessel_depth - 2.0}H29L38 8Z"/>
-    <path class="root" pathLength="1" d="M0 16C-8 28 7 38-1 57"/>
-    <path class="root" pathLength="1" d="M-13 16C-10 30-25 34-19 52"/>
-    <path class="root" pathLength="1" d="M13 16C22 28 12 38 21 50"/>
-    <path class="root" pathLength="1" d="M-2 28Q-12 36-10 48M0 38Q10 42 10 54M-14 26Q-24 27-28 35"/>
-    <rect x="-43" y="-2" width="86" height="21" rx="4"/>
-    <text y="9">"Pot {number}"</text>
+    <path class="soil" d="M-46 0L-38 {vessel_depth - 2.0}H38L46 0Z"/>
+    <rect x="-34" y={vessel_depth} width="68" height="21" rx="4"/>
+    <text y={vessel_depth + 11.0}>"Pot {number}"</text>
   </g>
+}
+
+// They all start at the origin.
+view Roots(pose: Pose) {
+  <Posed pose={pose} class="roots">
+    <path class="root" pathLength="1" d="M0 0C-13 5-7 17-15 27"/>
+    <path class="root" pathLength="1" d="M0 0C-7 11-2 21-7 34"/>
+    <path class="root" pathLength="1" d="M0 0C8 10 2 22 8 33"/>
+    <path class="root" pathLength="1" d="M0 0C13 4 9 16 15 25"/>
+  </Posed>
 }

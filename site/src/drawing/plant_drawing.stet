@@ -60,10 +60,14 @@ pub view PlantDrawing(
     </g>
     for id, joint in specimen.joints key id {
       fate = fate_after(made, specimen.plant.nodes[id].below)
-      <Posed pose={layout.pose_below(specimen, id)} class="fate-{fate.name}">
+      is_uncut = made.all(step => step.cut != id)
+      <Posed
+        pose={if is_uncut { layout.poses[id] } else { layout.pose_below(specimen, id) }}
+        class="fate-{fate.name}"
+      >
         <path
           class="stem"
-          class.uncut={made.all(step => step.cut != id)}
+          class.uncut={is_uncut}
           d={path_of(joint.stem.first_half())}
           stroke-width={joint.thickness}
         />
@@ -98,5 +102,5 @@ view Halo(joint: Joint, is_lit: Bool) {
 
 view StemAndNode(joint: Joint) {
   <path class="stem" d={path_of(joint.stem.second_half())} stroke-width={joint.thickness}/>
-  <circle class="node" cx={joint.stem.end.x} cy={joint.stem.end.y} r={joint.thickness / 2.0 + 2.5}/>
+  <circle class="node" cx={joint.stem.end.x} cy={joint.stem.end.y} r={joint.node_radius()}/>
 }

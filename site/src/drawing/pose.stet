@@ -8,6 +8,16 @@ pub data Pose { at: Point, turn: F64 = 0.0, scale: F64 = 1.0 }
 
 pub fn Pose.place(self, point: Point) -> Point { @at.plus(point.times(@scale).turned(@turn)) }
 
+// The point that's placed at `spot`.
+pub fn Pose.point_at(self, spot: Point) -> Point {
+  spot.minus(@at).turned(-@turn).times(1.0 / @scale)
+}
+
+// The pose that places `point` at `spot`.
+pub fn Pose.putting(point: Point, spot: Point, turn: F64, scale: F64) -> Pose {
+  Pose { at: spot.minus(point.times(scale).turned(turn)), turn, scale }
+}
+
 pub data Area { left: F64, top: F64, right: F64, bottom: F64 }
 
 // The smallest area that holds the points and the origin.
@@ -26,6 +36,22 @@ pub fn Area.width(self) -> F64 { @right - @left }
 pub fn Area.height(self) -> F64 { @bottom - @top }
 
 pub fn Area.foot(self) -> Point { Point((@left + @right) / 2.0, @bottom) }
+
+pub fn Area.seen_from(self, point: Point) -> Area {
+  Area {
+    left: @left - point.x,
+    top: @top - point.y,
+    right: @right - point.x,
+    bottom: @bottom - point.y,
+  }
+}
+
+// How far this area can be scaled about the origin, and stay in a `room` that has the origin in it.
+pub fn Area.scale_within(self, room: Area) -> F64 {
+  sideways = max(@left / room.left, @right / room.right)
+  upright = max(@top / room.top, @bottom / room.bottom)
+  1.0 / max(sideways, upright)
+}
 
 // Stands this area on the floor of `room`, as large as will fit.
 pub fn Area.stand_in(self, room: Area, max_scale: F64) -> Pose {

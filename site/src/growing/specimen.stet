@@ -15,6 +15,8 @@ pub data Specimen { species: Species, plant: Plant, joints: List<Joint> }
 
 pub fn Joint.shoot_name(self) -> Char { Char(shoot_names[@shoot]) }
 
+pub fn Joint.node_radius(self) -> F64 { @thickness / 2.0 + 2.5 }
+
 pub fn Joint.middle_of(self, leaf: Leaf) -> Point {
   @stem.end.toward(leaf.heading, leaf.stalk + leaf.blade / 2.0)
 }

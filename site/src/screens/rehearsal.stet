@@ -1,7 +1,7 @@
 // A dry run for new staff, which goes through the guide one cut at a time.
 import icons { Icon }
 import ../drawing/bench
-import ../drawing/furniture { Furniture }
+import ../drawing/furniture { CompostTub, Pots }
 import ../drawing/labeling { Labeling }
 import ../drawing/labels { Labels }
 import ../drawing/plant_drawing { PlantDrawing, Table }
@@ -46,6 +46,7 @@ pub view Rehearsal() {
 
 view Bench(made: Size) {
   live layout = bench.after_cuts(session.specimen, session.guide, made)
+  live potted = bench.as_potted(session.specimen, session.guide, made, @layout)
   live steps = session.guide.steps
   live gone = @steps[..made].flat_map(step => step.nodes)
   live labeling = Labeling(session.specimen, @layout, @steps[made..], @gone)
@@ -57,14 +58,20 @@ view Bench(made: Size) {
       aria-label="The plant, the pots and the compost"
     >
       <Table/>
-      <PlantDrawing
+      <Pots
+        pots={session.guide.pots}
         specimen={session.specimen}
+        layout={@layout}
+        made={@steps[..made]}
+      />
+      <PlantDrawing
+        specimen={@potted}
         layout={@layout}
         made={@steps[..made]}
         lit={@steps.get(made)?.nodes else []}
         has_borders={false}
       />
-      <Furniture pots={session.guide.pots} made={@steps[..made]}/>
+      <CompostTub/>
       <Labels labeling={@labeling} current={made + 1}/>
     </svg>
   </div>

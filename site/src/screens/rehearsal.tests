@@ -1,4 +1,4 @@
-import test_tabs { BrowserTab, css, open_tab, role, wait }
+import test_tabs { BoundingBox, BrowserTab, css, open_tab, role, wait }
 
 with test_tabs
 
@@ -14,7 +14,7 @@ test "the cuts are made one at a time, each with its note" {
   expect progress(tab) == "3 cuttings potted, 0 pieces in the compost, 24 leaves on the plant."
   expect tab.texts(css(".planted")) == ["Pot 1"] and tab.texts(css(".cut-mark")) == ["4", "5"]
   expect tab.is_visible("Cut 4 of 5") and tab.has_text(css(".rehearsal .note"), "getting leggy")
-  expect tab.count(css(".halo.lit")) == 3
+  expect tab.count(css(".halo.lit")) == 3 and tab.count(css(".roots")) == 3
   expect tab.texts(css(".stem-letter")).sorted().join("") == "ABCDEFGHJK"
 
   tab.click("Back")
@@ -70,14 +70,33 @@ test "a change to a note or a requirement keeps the rehearsal's place" {
   expect staff.is_visible("Cut 2 of 5") and staff.is_visible("Leggy.")
 }
 
-test "the cuttings end up standing in their pots, and the waste in the compost" {
+test "the cuttings end up rooting from one buried node each, and the waste in the compost" {
   tab = open_tab("/")
   tab.click("Rehearse")
   tab.click("Make all")
   wait(3s)
-  stems = tab.bounding_boxes(css(".bench .fate-cutting .stem"))
-  pots = tab.bounding_boxes(css(".nursery-pot"))
-  expect pots.map(pot => stems.count(stem => stem.overlaps(pot))) == [3, 1]
+  nodes = tab.bounding_boxes(css(".bench .fate-cutting .node"))
+  mixes = tab.bounding_boxes(css(".nursery-pot .soil"))
+  buried = nodes.filter(node => mixes.any(mix => mix.overlaps(node)))
+  expect mixes.map(mix => buried.count(node => node.overlaps(mix) and node.y > mix.y)) == [3, 1]
+  expect mixes.map(
+    mix => nodes.count(
+      node => (node.x - mix.x - mix.width / 2.0).abs() < mix.width and node.y + node.height < mix.y
+    )
+  ) == [3, 2]
+  expect tab.count(css(".bench .fate-cutting .leaf")) == 9
+
+  // Roots fan out downward, so they start at the top of their box.
+  roots = tab.bounding_boxes(css(".roots"))
+  starts = roots.map(it => BoundingBox {
+    x: it.x + it.width / 2.0 - 4.0,
+    y: it.y,
+    width: 8.0,
+    height: 2.0,
+  })
+
+  expect buried.map(node => starts.count(start => start.overlaps(node))) == [1, 1, 1, 1]
+  expect roots.size == 4
   expect tab.bounding_box(css(".bench .fate-waste .stem")).overlaps(tab.bounding_box(css(".tub")))
 }
 
