@@ -35,7 +35,9 @@ pub fn pot_on_shelf(number: Int, pots: Int) -> Vessel {
   (shelf, place) = ((number - 1) / per_shelf, (number - 1) % per_shelf)
   (across, high) = (min((width - 100.0) / F64(per_shelf), 270.0), shelves_height / F64(shelves))
   scale = 1.0 / F64(shelves)
-  depth = vessel_depth * scale
+
+  // A pot's label hangs below its shelf, and has to stay clear of the parent's letters.
+  depth = (vessel_depth + 12.0) * scale
   x = width / 2.0 + across * (F64(place) - F64(per_shelf - 1) / 2.0)
   Vessel {
     pose: Pose { at: Point(x, high * F64(shelf + 1) - depth), scale },
