@@ -25,14 +25,17 @@ These are proved for every plant, set of cuts and requirements, in site/src/rule
 - The cuts are numbered from the tips inward: one with more nodes between it and the soil comes first. No cut is on a piece that has already come off.
 - Of two cuts at the same height, the one whose node grew first comes first. So the same cuts get the same numbers, in whatever order they were marked.
 - The guide is flagged for a warning just when the parent keeps fewer leaves than you asked for.
+- It's flagged for another just when the parent has no node, which is when every stem is cut at the soil. Your requirements make no difference to that.
 - The number of pots is the fewest that hold the cuttings. Every cutting has a pot, and none is empty or overfull. They fill in cutting order, each before the next is begun.
 - Suggestions keep your cuts, add one cutting for each new cut, and never leave the parent short of leaves. Those rules are checked on every call: each suggestion is tried against them before it's kept.
-- Suggested cuts are all on the parent. If there are none, then no one cut on it would give another cutting and leave it enough leaves.
+- Suggested cuts are all on the parent, and none is just above the soil. So each stem that you've left in the soil keeps its lowest node.
+- If nothing is suggested, then no one cut on the parent, other than at the soil, would give another cutting and leave it enough leaves.
 
 These are proved too.
 
 - Every cut that a picture is given has its number there. The room that's kept for each number and letter is of full size, is inside the picture, and overlaps no other's (site/src/drawing/).
 - Adding a cut, removing one or writing its note leaves the plant, the requirements and every other cut and note as they were. Another plant starts with no cuts, and keeps the requirements (site/src/lesson.stet).
+- The function behind *Clear* and a new plant drops no note that isn't blank, unless it's told that you've agreed. If there's no such note it goes ahead, and the number of notes that it reports is the number that go (site/src/lesson.stet). Asking you, and passing on your answer, are only tested.
 
 Which of two cuts is higher rests on a small definition, `Plant.height`, which has its own test. The proofs are about what functions return, and stop short of the views and the styles. They don't show that the page never panics, or that growing a plant always ends.
 
@@ -40,11 +43,14 @@ Two things are checked as the page runs: that the requirements and the seed in a
 
 These are only tested.
 
-- The page shows and prints those figures, the notes and the warning. It prints the same from dark mode as from light.
+- The page shows and prints those figures, the notes, the warnings and the species' advice. Pointing at a stem says if its cut would take the parent's last node. The guide prints the same from dark mode as from light.
 - The drawing has the nodes and leaves that are counted, and its marks and pieces are in the right places.
+- Each piece has a border of its own, which is marked as dashed just for waste. How plain they are in black and white was judged by eye.
+- A potted cutting has its lowest node in the mix, with its roots, and every other node above it.
 - Each stem that's still on the plant has its letter. On the first screen and the guide, labels stay near what they name, and in the rehearsal the next cut's number does.
 - No label covers the middle of a node or of a cut.
-- A click on a stem cuts that stem, even just above a fork.
+- A click on a stem cuts that stem, even just above a fork. A double click or tap does the same, and doesn't zoom.
+- No one button or menu drops a note without asking, apart from removing its cut. Declining changes nothing, and the question closes when the lesson changes.
 - The labels that the browser draws are whole, and clear of each other and the zoom buttons. That's measured on three plants, for a wide window, a phone and paper, in the fonts of the machine that runs the tests.
 - A seed always grows the same branching plant. For 100 of the 10,000 seeds, in every species and size, a test pins each node's letter, place and leaves, and the node that it grows from. Another opens an old link, and reads its guide.
 - Suggestions go on after the first, and leave your own pieces with the nodes that they had.
@@ -59,6 +65,7 @@ The brief leaves these open.
 - A cutting needs at least one node, whatever the species, so leaf cuttings aren't covered.
 - Pots are filled in cutting order, and one that's part full counts. Nothing is taken off for cuttings that fail to root.
 - A parent that's short of leaves, or has no node left, gets a warning, but the cut is allowed, since a mistake can be worth showing.
+- The leaves of a buried node are drawn standing up out of the mix. A cutting that's large, or hangs below its cut, is drawn with a longer first stem, so that no second node is buried.
 - A label with no room in its usual place turns aside or moves further out, and is never dropped or shrunk. It may cover a leaf, a stem or the edge of a node. A letter that's nearer to another node than to its own has a line to its own.
 
 ## The code
@@ -78,4 +85,4 @@ The brief leaves these open.
 
 A saved lesson holds a seed, and not a plant. So a change to how plants grow moves people's cuts to other stems, and the tests in growth.tests are there to catch one.
 
-The page uses Stet's look, icons, tabs, dialog, toasts, tooltips, shortcuts, extra/zoomable, extra/data_table and extra/undo. It leaves `dialog.confirm` for `dialog.AlertDialog`, since `confirm` declines by itself when a link is pasted into a tab that's already open.
+The page uses Stet's look, icons, tabs, dialog, toasts, tooltips, shortcuts, extra/zoomable, extra/gestures, extra/data_table and extra/undo. It leaves `dialog.confirm` for `dialog.AlertDialog`, since `confirm` declines by itself when a link is pasted into a tab that's already open. The question about notes is drawn in the same way, for as long as the lesson is the one that it asked about.
