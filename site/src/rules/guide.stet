@@ -140,10 +140,6 @@ pub proof fn warns_when_no_stem_is_left(plant: Plant, cuts: [NodeId], wanted: Re
   parent = divide(plant, cuts).parent
   if is_all_cut_at_soil(plant, cuts) {
     if parent.first() is some(id) { all_comes_off(plant, cuts, id) }
-  } else {
-    prove every id in 0..plant.nodes.size {
-      plant.nodes[id].below is not none or cuts.has(id) or parent.has(id)
-    }
   }
 }
 
