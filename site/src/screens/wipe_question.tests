@@ -139,3 +139,15 @@ test "a note that couldn't be saved is asked about, and kept" {
   tab.press("escape")
   expect tab.value("Note on cut 2") == "Mind the aerial root."
 }
+
+test "declining leaves what there was to undo and to redo" {
+  tab = open_tab("/")
+  tab.click("Remove cut 3")
+  tab.type("Cuttings to a pot", "5")
+  tab.click("Undo")
+  tab.click("Clear")
+  tab.press("escape")
+  expect tab.is_enabled("Redo")
+  tab.click("Undo")
+  expect_the_example(tab)
+}
