@@ -1,6 +1,6 @@
 import codec
 import json
-import test_tabs { BrowserTab, browser_only, css, open_tab }
+import test_tabs { BrowserTab, css, open_tab }
 import ../example { example_lesson }
 import ../lesson { Lesson }
 
@@ -50,12 +50,14 @@ test "declining, or pressing Escape, changes nothing" {
   expect_the_example(tab)
 }
 
-test "a real menu goes back to the owner's plant each time that she declines" {
-  browser_only()
+// Measuring the question moves this test to Chromium, so it has real menus.
+test "the question fits a phone, and a menu goes back each time that the owner declines" {
+  set_time_limit(120s)
   tab = open_tab("/")
+  tab.resize(360, 740)
   for control in [Control.species, :species, :size] {
     use(tab, control)
-    expect question(tab) == ["Drop 3 notes?"]
+    expect question(tab) == ["Drop 3 notes?"] and not tab.overflows_horizontally(css("dialog"))
     tab.press("escape")
     expect_the_example(tab)
   }
