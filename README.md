@@ -8,13 +8,24 @@ It runs in the browser, with no server. It's written in Stet, whose pages are ex
 
 - **Mark the cuts.** Point at a stem to see what would come off. Click to cut it, and again to mend it. Set your requirements, and write a note on any cut. *Suggest cuts* finds more cuttings on what's left of the parent, from the highest tips first, so it may not find the most. Each piece has a line around it, which is solid for a cutting and dashed for waste. The parent has none.
 - **Rehearse.** Go through the cuts one at a time, and watch each piece go to its pot or to the compost. A cutting's lowest node is buried, and its roots grow from there. It starts over if a link or another tab changes the plant or its cuts.
-- **Cutting guide.** Print the numbered guide, which has the species' advice above its steps, or copy a link that holds the plant, the cuts and the notes.
+- **Practice.** Staff cut the plant themselves, toward a target, and can't mend a cut. They're told of each piece and each mistake only once the cut is made. After *Finish*, *Show me a way* steps through an attempt that would pass.
+- **Cutting guide.** Print the numbered guide, which has the species' advice above its steps, or copy a link that holds the plant, the cuts and the notes. A practice link holds the same, and opens on Practice.
 
 With a keyboard, Tab to the plant, move with the arrows and cut with Enter. Ctrl+Z undoes, and Ctrl+Shift+Z redoes. To zoom, pinch, double-click away from the stems or use the buttons. A zoomed picture follows the keyboard. A double click or tap on a stem does what a single one does.
 
 *Clear*, *Grow another* and a change of species or size ask first if they'd drop a note that isn't blank, and say how many. The question closes, and drops nothing, if a link or another tab changes the lesson.
 
 The browser keeps one plant at a time, so copy its link if you want to come back to it after growing another. Undo goes back as far as the last reload, or the last change in another tab. If what's saved can't be read, the page opens with the example.
+
+### Practice
+
+- The target is the number of cuttings in your guide, or the number that *Suggest cuts* gives on the uncut plant, whichever is smaller. If your guide has none, it's the second. If that's 0, nothing can be cut.
+- A click, a tap or Enter picks a place, and *Cut* takes off all that's still attached above it. Cuts are numbered, and pots fill, in the order made.
+- A cut can make three mistakes: its piece is waste, it's just above the soil, or the parent has too few leaves after it. There's also advice, which is no mistake, if one more cut would have made two cuttings of the piece. Your note on the same cut of the same plant is shown once that cut is made.
+- A finished attempt has passed just when it has at least the target's cuttings and no mistake.
+- *Try another plant* gives another of the same species and size, with a target of its own and none of your notes.
+- An attempt outlasts a visit to another screen, but not a reload. It starts over, on your plant, whenever your plant, cuts or requirements change, but not when a note does.
+- Practicing never changes your lesson, its guide, its links or what Undo would do.
 
 ## The rules
 
