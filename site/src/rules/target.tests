@@ -1,0 +1,31 @@
+import ../growing/growth { grow }
+import ../growing/species { Stock }
+import ./samples { forked_plant }
+
+test "the target is the smaller of the guide's and the suggested, unless the guide has none" {
+  wanted = Requirements { parent_leaves: 0 }
+  expect [0, 1, 3, 4].map(in_guide => target_for(forked_plant(), wanted, in_guide)) == [3, 1, 3, 3]
+  expect target_for(forked_plant(), Requirements { parent_leaves: 9 }, each(0, 2)) == 0
+}
+
+test "the demonstration takes the suggested cuts from the tips inward, and stops at the target" {
+  wanted = Requirements { parent_leaves: 0 }
+  expect demonstration(forked_plant(), wanted, 2, 0).cuts() == []
+  expect demonstration(forked_plant(), wanted, 2, 2).cuts() == [3, 6]
+  expect demonstration(forked_plant(), wanted, 3, 3).cuts() == [3, 6, 1]
+}
+
+type InGuide = Size where it <= 12
+
+test "the demonstration would pass on any plant that's grown, and earns no advice" (
+  stock: Stock,
+  wanted: Requirements,
+  in_guide: InGuide,
+) {
+  plant = grow(stock).plant
+  target = target_for(plant, wanted, in_guide)
+  var shown = demonstration(plant, wanted, target, target)
+  shown.finish()
+  expect shown.has_passed() and shown.guide().cuttings == target
+  expect not shown.outcomes.any(outcome => outcome.could_be_two)
+}
