@@ -1,13 +1,37 @@
-// The shelves, the pots and the compost tub.
+// Draws the potting bench: the plant, the shelves, the pots and the compost tub.
 import ../growing/specimen { Specimen }
-import ../rules/guide { Step }
-import ./bench { compost, pot_on_shelf, vessel_depth }
+import ../rules/guide { Guide, Step }
+import ../rules/plant { NodeId }
+import ./bench { as_potted, compost, pot_on_shelf, vessel_depth }
 import ./parts { Posed }
+import ./plant_drawing { PlantDrawing, Table }
 import ./pose { Pose }
 import ./scene { Scene }
 
+// The guide's first `made` cuts have been made, and the nodes in `lit` are picked out.
+pub view BenchDrawing(
+  specimen: Specimen,
+  guide: Guide,
+  made: Size,
+  layout: Scene,
+  lit: [NodeId] = [],
+) {
+  live potted = as_potted(specimen, guide, made, layout)
+
+  <Table/>
+  <Pots pots={guide.pots} specimen={specimen} layout={layout} made={guide.steps[..made]}/>
+  <PlantDrawing
+    specimen={@potted}
+    layout={layout}
+    made={guide.steps[..made]}
+    lit={lit}
+    has_borders={false}
+  />
+  <CompostTub/>
+}
+
 // The pots are clear, so they're drawn behind the plant, whose buried nodes then show.
-pub view Pots(pots: Int, specimen: Specimen, layout: Scene, made: [Step]) {
+view Pots(pots: Int, specimen: Specimen, layout: Scene, made: [Step]) {
   for number in 1..=pots {
     vessel = pot_on_shelf(number, pots)
     plank = vessel.headroom.width() / vessel.pose.scale + 4.0
@@ -27,7 +51,7 @@ pub view Pots(pots: Int, specimen: Specimen, layout: Scene, made: [Step]) {
 }
 
 // It's drawn over the plant, to hide the cut ends.
-pub view CompostTub() {
+view CompostTub() {
   <Posed pose={compost.pose}>
     <path class="tub" d="M-66 0L-56 {vessel_depth}H56L66 0Z"/>
     <rect class="tub-rim" x="-71" y="-3" width="142" height="11" rx="5"/>

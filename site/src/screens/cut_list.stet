@@ -43,7 +43,7 @@ view CutRow(step: Step, edit aim: NodeId?) {
     on.pointerenter={@aim = step.cut}
     on.pointerleave={@aim = none}
   >
-    <StepHeading step={step}/>
+    <StepHeading step={step} specimen={session.specimen} wanted={session.wanted}/>
     <button
       class="icon small ghost"
       aria-label="Remove cut {step.number}"

@@ -22,10 +22,14 @@ pub view Marking() {
       <CuttingBoard aim={edit @aim} key={session.stock}/>
     </section>
     <div class="panel">
-      <Summary/>
+      <Summary guide={session.guide} plant={session.specimen.plant}/>
       <div class="panel-body">
         <RequirementSliders/>
-        <ParentWarning/>
+        <ParentWarning
+          guide={session.guide}
+          plant={session.specimen.plant}
+          wanted={session.wanted}
+        />
         <CutList aim={edit @aim}/>
       </div>
     </div>

@@ -21,7 +21,7 @@ pub view Printout() {
       <button on.click={sharing.copy_link()}><Icon name={icons.link}/>"Copy link"</button>
       <button class="primary" on.click={Window.print()}><Icon name={icons.printer}/>"Print"</button>
     </header>
-    <ParentWarning/>
+    <ParentWarning guide={session.guide} plant={session.specimen.plant} wanted={session.wanted}/>
     <div class="overview">
       <Diagram/>
       <Expectations/>
@@ -76,7 +76,7 @@ view Instructions() {
   <ol class="steps">
     for step in session.guide.steps {
       <li class="step">
-        <StepHeading step={step}/>
+        <StepHeading step={step} specimen={session.specimen} wanted={session.wanted}/>
         <span class="tick-box"></span>
         <Note text={session.lesson.note_on(step.cut)}/>
       </li>

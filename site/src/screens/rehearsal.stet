@@ -1,10 +1,9 @@
 // A dry run for new staff, which goes through the guide one cut at a time.
 import icons { Icon }
 import ../drawing/bench
-import ../drawing/furniture { CompostTub, Pots }
+import ../drawing/furniture { BenchDrawing }
 import ../drawing/labeling { Labeling }
 import ../drawing/labels { Labels }
-import ../drawing/plant_drawing { PlantDrawing, Table }
 import ../drawing/scene
 import ../session
 import ../wording
@@ -35,7 +34,7 @@ pub view Rehearsal() {
           if @is_done { "Start over" } else { "Make all" }
         </button>
       </div>
-      <ParentWarning/>
+      <ParentWarning guide={session.guide} plant={session.specimen.plant} wanted={session.wanted}/>
       <div class="panel-body">
         <section aria-live="polite"><NextUp made={@made}/></section>
         <Primer/>
@@ -46,7 +45,6 @@ pub view Rehearsal() {
 
 view Bench(made: Size) {
   live layout = bench.after_cuts(session.specimen, session.guide, made)
-  live potted = bench.as_potted(session.specimen, session.guide, made, @layout)
   live steps = session.guide.steps
   live gone = @steps[..made].flat_map(step => step.nodes)
   live labeling = Labeling(session.specimen, @layout, @steps[made..], @gone)
@@ -57,21 +55,13 @@ view Bench(made: Size) {
       role="img"
       aria-label="The plant, the pots and the compost"
     >
-      <Table/>
-      <Pots
-        pots={session.guide.pots}
+      <BenchDrawing
         specimen={session.specimen}
+        guide={session.guide}
+        made={made}
         layout={@layout}
-        made={@steps[..made]}
-      />
-      <PlantDrawing
-        specimen={@potted}
-        layout={@layout}
-        made={@steps[..made]}
         lit={@steps.get(made)?.nodes else []}
-        has_borders={false}
       />
-      <CompostTub/>
       <Labels labeling={@labeling} current={made + 1}/>
     </svg>
   </div>
@@ -94,7 +84,7 @@ view NextUp(made: Size) {
   if guide.steps.get(made) is some(step) {
     <h2>"Cut {step.number} of {guide.steps.size}"</h2>
     <div class="step current">
-      <StepHeading step={step}/>
+      <StepHeading step={step} specimen={session.specimen} wanted={session.wanted}/>
       <Note text={session.lesson.note_on(step.cut)}/>
     </div>
   } else if made == 0 {
