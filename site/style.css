@@ -3,6 +3,7 @@
 @import "./styles/panel.css";
 @import "./styles/drawing.css";
 @import "./styles/rehearsal.css";
+@import "./styles/practice.css";
 @import "./styles/printout.css";
 
 @palette { color: #2c6a48; gray: warm }

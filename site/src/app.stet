@@ -4,6 +4,7 @@ import widgets/tabs
 import widgets/toasts
 import widgets/tooltips
 import ./screens/marking { Marking }
+import ./screens/practice_screen { Practice }
 import ./screens/printout { Printout }
 import ./screens/rehearsal { Rehearsal }
 import ./screens/wipe_question { WipeQuestion }
@@ -13,6 +14,7 @@ import ./sharing { LinkOpener }
 table Screen | label: Str {
   marking    | "Mark the cuts"
   rehearsal  | "Rehearse"
+  practice   | "Practice"
   guide      | "Cutting guide"
 }
 
@@ -56,6 +58,7 @@ view Page() {
         if @screen == :marking { <Marking/> }
         // The key starts the rehearsal over when its cuts change, so that none is skipped.
         if @screen == :rehearsal { <Rehearsal key={(session.stock, session.cuts)}/> }
+        if @screen == :practice { <Practice/> }
         // The guide is always drawn, so that the browser's own Print gives it from any screen.
         <div class.paper-only={@screen != :guide}><Printout/></div>
       </tabs.Panel>

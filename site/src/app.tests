@@ -14,12 +14,14 @@ test "the example is drawn as cuttings, waste and a parent" with test_tabs {
 }
 
 test "every screen fits a phone" with test_tabs {
+  set_time_limit(120s)
   tab = open_tab("/")
   tab.resize(360, 740)
   tab.type("Note on cut 2", "long".repeat(40))
-  for screen in ["Rehearse", "Cutting guide", "Mark the cuts"] {
+  for screen in ["Rehearse", "Practice", "Cutting guide", "Mark the cuts"] {
     tab.click(screen)
     expect not tab.overflows_horizontally(css("html"))
+    expect not tab.overflows_horizontally(css("[role=tablist]"))
   }
 }
 

@@ -10,6 +10,11 @@ pub fn cuttings(count: Int) -> Text { count.with_noun("cutting", "cuttings") }
 
 pub fn counts(tally: Tally) -> Text { "{nodes(tally.nodes)}, {leaves(tally.leaves)}" }
 
+pub fn needs(wanted: Requirements) -> Text {
+  "A cutting needs at least {nodes(wanted.min_nodes)} and {leaves(wanted.min_leaves)}. "
+    + "The parent needs {leaves(wanted.parent_leaves)}."
+}
+
 pub fn verdict(step: Step, wanted: Requirements) -> Text {
   match step.verdict {
     :cutting => "Could root"

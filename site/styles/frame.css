@@ -31,6 +31,7 @@ strong[class*="fate-"] { color: var(--fate) }
 @media screen and (max-width: 36rem) {
   .app { padding-inline: 0.6rem }
   [role="tablist"], [role="tab"] { flex: 1 1 auto; justify-content: center }
+  [role="tab"] { height: auto; padding-inline: 0.3rem; font-size: 0.82rem; white-space: normal }
   .workspace { gap: 0.6rem }
 
   /* The extra height keeps the zoom buttons off the plant. */

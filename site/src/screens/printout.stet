@@ -55,10 +55,7 @@ view Expectations() {
     <p class="pots">"Expect " <strong>{guide.pots.with_noun("pot", "pots")}</strong></p>
     <p>"{wording.cuttings(guide.cuttings)}, up to {wanted.per_pot} to a pot."</p>
     <Ledger plant={session.specimen.plant} guide={guide}/>
-    <p class="muted">
-      "A cutting needs at least {wording.nodes(wanted.min_nodes)} and {wording.leaves(wanted.min_leaves)}. "
-      "The parent needs {wording.leaves(wanted.parent_leaves)}."
-    </p>
+    <p class="muted">{wording.needs(wanted)}</p>
   </div>
 }
 

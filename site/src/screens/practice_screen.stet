@@ -1,0 +1,154 @@
+// Where staff make the cuts themselves, and only hear of each one once it's made.
+import icons { Icon }
+import ../drawing/bench
+import ../drawing/furniture { BenchDrawing }
+import ../drawing/labeling { Labeling }
+import ../practice
+import ../rules/attempt { Attempt, Mistake, Outcome }
+import ../rules/guide { Guide }
+import ../session
+import ../wording
+import ./stem_picker { StemPicker, nearest_place }
+import ./step_parts { Note, StepHeading }
+import ./summary { ParentWarning, Summary }
+
+pub view Practice() {
+  live attempt = practice.attempt
+  live guide = @attempt.guide()
+
+  <div class="workspace practice">
+    <section class="stage" aria-label="Practice bench">
+      <Task/>
+      <Bench attempt={@attempt} guide={@guide} key={practice.stock}/>
+      if @attempt.is_finished { <Result/> } else if @attempt.target > 0 { <Scissors/> }
+    </section>
+    <div class="panel">
+      <Summary guide={@guide} plant={@attempt.plant}/>
+      <ParentWarning guide={@guide} plant={@attempt.plant} wanted={@attempt.wanted}/>
+      <div class="panel-body"><Outcomes attempt={@attempt}/></div>
+      <div class="again">
+        <button on.click={practice.start_again()}>"Start again"</button>
+      </div>
+    </div>
+  </div>
+}
+
+view Task() {
+  (target, wanted) = (practice.attempt.target, practice.attempt.wanted)
+
+  <header class="task">
+    <h2>
+      if target == 0 {
+        "This plant can't spare a cutting."
+      } else {
+        "Take {wording.cuttings(target)}"
+      }
+    </h2>
+    if target > 0 and not practice.attempt.is_finished {
+      <button id="finish" on.click={practice.finish()}>"Finish"</button>
+    }
+    <p>
+      "{practice.stock.title()}. {wording.needs(wanted)} A pot holds {wording.cuttings(wanted.per_pot)}."
+    </p>
+  </header>
+}
+
+view Bench(attempt: Attempt, guide: Guide) {
+  // The pots that the target needs are set out from the start.
+  live set_out = Guide { ..guide, pots: max(guide.pots, attempt.wanted.pots_for(attempt.target)) }
+  live layout = bench.after_cuts(practice.specimen, @set_out, guide.steps.size)
+  live gone = guide.steps.flat_map(step => step.nodes)
+
+  <StemPicker
+    specimen={practice.specimen}
+    layout={@layout}
+    labeling={Labeling(practice.specimen, @layout, [], @gone)}
+    places={attempt.places()}
+    chosen={if practice.picked is some(place) { [place] } else { [] }}
+    sighted={practice.picked}
+    on.pick={practice.pick(value)}
+  >
+    <BenchDrawing
+      specimen={practice.specimen}
+      guide={@set_out}
+      made={guide.steps.size}
+      layout={@layout}
+    />
+  </StemPicker>
+}
+
+view Scissors() {
+  fn cut(event: PointerEvent) {
+    place = practice.picked else return
+    practice.cut()
+
+    // The button is now disabled, so a keyboard goes on from the stump.
+    if event.click_count > 0 { return }
+    stump = nearest_place(practice.attempt.plant, practice.attempt.places(), place)
+    Window.focus(if stump is some(id) { "stem-{id}" } else { "finish" })
+  }
+
+  <div class="caption controls">
+    <p role="status">
+      if practice.picked is some(place) {
+        <strong>{practice.specimen.locate(place)}</strong>
+      } else if practice.attempt.places().is_empty() {
+        "There's nothing left to cut."
+      } else {
+        "Pick a place on a stem. A cut can't be undone."
+      }
+    </p>
+    <button class="primary" disabled={practice.picked is none} on.click={cut(event)}>
+      <Icon name={icons.scissors}/>"Cut"
+    </button>
+  </div>
+}
+
+view Result() {
+  attempt = practice.attempt
+
+  <div class="caption controls">
+    <p class="grade" tabindex="-1" autofocus>
+      if attempt.has_passed() {
+        <strong class="success">"Passed"</strong>
+      } else {
+        <strong class="danger">"Not yet"</strong>
+        " {attempt.mistakes().with_noun("mistake", "mistakes")}, {wording.cuttings(attempt.missing())} missing."
+      }
+    </p>
+  </div>
+}
+
+// The latest comes first, so that it's in view beside the picture, or just under it on a phone.
+view Outcomes(attempt: Attempt) {
+  <section aria-labelledby="outcomes">
+    <h2 id="outcomes">"Cuts, latest first"</h2>
+    if attempt.outcomes.is_empty() { <p class="empty">"No cuts have been made."</p> }
+    <ol class="steps" reversed aria-live="polite">
+      for outcome in attempt.outcomes.reversed() key outcome.step.cut {
+        <li class="step">
+          <StepHeading step={outcome.step} specimen={practice.specimen} wanted={attempt.wanted}/>
+          <Remarks outcome={outcome}/>
+          <Note text={session.lesson.note_on(outcome.step.cut)}/>
+        </li>
+      }
+    </ol>
+  </section>
+}
+
+table words_for(mistake: Mistake) -> Str {
+  :waste        => "This piece is waste."
+  :at_soil      => "Leave each stem its lowest node."
+  :parent_short => "The parent is left too few leaves."
+}
+
+view Remarks(outcome: Outcome) {
+  for mistake in outcome.mistakes {
+    <p class="remark mistake"><Icon name={icons.circle_x}/>{words_for(mistake)}</p>
+  }
+  if outcome.could_be_two {
+    <p class="remark">
+      <Icon name={icons.lightbulb}/>"This could have been two cuttings. Start nearer the tip."
+    </p>
+  }
+}

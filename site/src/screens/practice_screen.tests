@@ -1,0 +1,198 @@
+import test_tabs { BrowserTab, css, open_tab, role, wait }
+import ../opening { open_lesson }
+import ../practicing { figures, grade, heading, make_cuts, place, said, standing_nodes, young_jade }
+
+with test_tabs
+
+const at_soil = "Stem A, just above the soil"
+const advice = "This could have been two cuttings. Start nearer the tip."
+const picture = role(:group, "Places to cut")
+
+fn open_practice() -> BrowserTab {
+  tab = open_tab("/")
+  tab.click("Practice")
+  tab
+}
+
+test "it shows the plant uncut, with its letters, the requirements and a target" {
+  tab = open_practice()
+  expect heading(tab) == "Take 4 cuttings"
+  expect tab.texts(css(".task p")) == [
+    "Golden pothos no. 12. A cutting needs at least 2 nodes and 2 leaves. The parent needs 12 leaves. A pot holds 3 cuttings.",
+  ]
+  expect standing_nodes(tab) == 32 and figures(tab) == ["0", "0", "0", "30 of 30"]
+  expect tab.texts(css(".stem-letter")).sorted().join("") == "ABCDEFGHJK"
+  expect tab.texts(css(".cut-mark, .note, .step")) == [] and tab.is_disabled("Cut")
+}
+
+test "a place that's picked is marked and named, and nothing tells what would come off" {
+  tab = open_practice()
+  tab.click(place("B", 5))
+  tab.click(place("F", 1))
+  expect tab.texts(css(".caption p")) == [place("F", 1)] and tab.count(css(".aim")) == 1
+  expect tab.name_of(css(".stem-button[aria-pressed=true]")) == place("F", 1)
+  expect tab.count(css(".practice .halo.lit")) == 0 and standing_nodes(tab) == 32
+  expect figures(tab) == ["0", "0", "0", "30 of 30"] and said(tab) == []
+}
+
+test "four good cuts pass, and leave the lesson as it was" {
+  tab = open_practice()
+  make_cuts(tab, [place("F", 1), place("J", 1), place("C", 4)])
+  tab.press_in(place("B", 5), "enter")
+  expect not tab.screen().contains("Young tips")
+  tab.click("Cut")
+  listed = [
+    "1 {place("F", 1)} 2 nodes, 2 leaves. Could root. Pot 1.",
+    "2 {place("J", 1)} 2 nodes, 2 leaves. Could root. Pot 1.",
+    "3 {place("C", 4)} 2 nodes, 2 leaves. Could root. Pot 1.",
+    "4 {place("B", 5)} 2 nodes, 2 leaves. Could root. Pot 2. Young tips root fastest. Leave a finger's width of stem below the node.",
+  ]
+  expect said(tab) == listed and tab.texts(css(".planted")) == ["Pot 1", "Pot 2"]
+
+  // Reaching the target doesn't end it.
+  expect grade(tab) == "" and tab.count(css(".stem-button")) == 24
+  tab.click("Finish")
+  expect grade(tab) == "Passed" and figures(tab) == ["4", "2", "0", "22 of 30"]
+  expect said(tab) == listed and tab.count(css(".stem-button")) == 0
+
+  tab.click("Mark the cuts")
+  expect tab.count(css(".cuts .step")) == 5 and tab.count(css(".printout .note")) == 3
+  expect tab.is_disabled("Undo")
+}
+
+test "each cut is told its mistakes and its advice, and can't be undone" {
+  tab = open_practice()
+  make_cuts(tab, [place("B", 2)])
+  expect [1, 2, 5].map(node => tab.is_visible(role(:button, place("B", node))))
+    == [true, false, false]
+  make_cuts(tab, [place("D", 2), at_soil, place("C", 2)])
+  tab.press("ctrl+z")
+  tab.click("Finish")
+  expect said(tab) == [
+    "1 {place("B", 2)} 6 nodes, 6 leaves. Could root. Pot 1. {advice}",
+    "2 {place("D", 2)} 1 node, 1 leaf. Waste: needs 2 nodes. This piece is waste. The usual mistake: a pretty leaf, but only one node.",
+    "3 {at_soil} 4 nodes, 4 leaves. Could root. Pot 1. Leave each stem its lowest node.",
+    "4 {place("C", 2)} 7 nodes, 7 leaves. Could root. Pot 1. {advice}",
+  ]
+  expect figures(tab) == ["3", "1", "1", "12 of 30"] and not tab.is_visible(role(:alert))
+  expect grade(tab) == "Not yet 2 mistakes, 1 cutting missing."
+}
+
+test "the guide's own cuts don't pass, since one is waste, and nor does no cut at all" {
+  tab = open_practice()
+  make_cuts(tab, [place("B", 5), place("C", 4), place("G", 1), place("F", 1), place("D", 2)])
+  tab.click("Finish")
+  expect grade(tab) == "Not yet 1 mistake, 0 cuttings missing."
+  tab.click("Start again")
+  expect standing_nodes(tab) == 32 and said(tab) == []
+  tab.click("Finish")
+  expect grade(tab) == "Not yet 0 mistakes, 4 cuttings missing."
+}
+
+test "the target follows the requirements" {
+  (slider, count, expected) = each(
+    ("Leaves the parent needs", "25", "Take 2 cuttings"),
+    ("Leaves the parent needs", "28", "Take 1 cutting"),
+    ("Nodes a cutting needs", "3", "Take 1 cutting"),
+  )
+  tab = open_tab("/")
+  tab.type(slider, count)
+  tab.click("Practice")
+  expect heading(tab) == expected
+}
+
+test "with no cuts in the guide, the target is all that would be suggested" {
+  tab = open_tab("/")
+  tab.click("Clear")
+  tab.click("Drop my notes")
+  tab.click("Practice")
+  expect heading(tab) == "Take 8 cuttings"
+}
+
+test "a plant that can't spare a cutting has nothing to pick, and can't be passed" {
+  tab = open_tab("/")
+  tab.type("Leaves the parent needs", "29")
+  tab.click("Practice")
+  expect heading(tab) == "This plant can't spare a cutting." and standing_nodes(tab) == 32
+  expect tab.count(css(".stem-button")) == 0
+  expect not tab.is_visible("Cut") and not tab.is_visible("Finish")
+}
+
+test "the parent's warnings are about the attempt here, and about the lesson everywhere else" {
+  set_time_limit(120s)
+  tab = open_lesson(young_jade)
+  tab.click("Practice")
+  expect heading(tab) == "Take 4 cuttings"
+  make_cuts(tab, [at_soil])
+  expect said(tab) == [
+    "1 {at_soil} 18 nodes, 35 leaves. Could root. Pot 1. Leave each stem its lowest node. The parent is left too few leaves. {advice}",
+  ]
+  expect tab.texts(role(:alert)) == [
+    "The parent has no node left to grow from. The parent keeps too few leaves. It's left with 0 leaves, and needs 12. Take less from it.",
+  ]
+  expect tab.is_visible("There's nothing left to cut.")
+
+  tab.set_printing(true)
+  expect tab.is_visible("Expect 0 pots") and tab.texts(role(:alert)) == [] and said(tab) == []
+  tab.set_printing(false)
+  for screen in ["Mark the cuts", "Rehearse", "Cutting guide"] {
+    tab.click(screen)
+    expect tab.texts(role(:alert)) == []
+  }
+
+  tab.click("Practice")
+  tab.click("Finish")
+  expect grade(tab) == "Not yet 2 mistakes, 3 cuttings missing."
+}
+
+test "a cutting goes to its pot, and waste to the compost" {
+  tab = open_practice()
+  make_cuts(tab, [place("F", 1), place("D", 2)])
+  wait(3s)
+  mix = tab.bounding_box(css(".planted .soil"))
+  expect tab.bounding_boxes(css(".practice .fate-cutting .node")).count(it => it.overlaps(mix)) == 1
+  expect tab.bounding_box(css(".practice .fate-waste .stem"))
+    .overlaps(tab.bounding_box(css(".tub")))
+}
+
+test "the keyboard goes on from the stump, and never to a stem that has come off" {
+  tab = open_practice()
+  tab.press_in(place("B", 2), "enter")
+  tab.press_in("Cut", "enter")
+  expect tab.is_focused(place("B", 1))
+  tab.press("up")
+  expect tab.is_focused("Stem F, where it leaves stem B")
+
+  tab.press_in(at_soil, "space")
+  tab.press_in("Cut", "enter")
+  expect tab.name_of(css(".stem-button[tabindex='0']")) == "Stem B, just above the soil"
+  var reached = Set<Text>()
+  for _ in 0..32 {
+    reached.add(tab.name_of(css(".stem-button:focus")))
+    tab.press("right")
+  }
+
+  expect reached.size == 22 and standing_nodes(tab) == 22
+  tab.press_in("Finish", "enter")
+  expect tab.is_focused(css(".grade"))
+}
+
+test "on a phone a tap picks a stem, zoomed or not, and a double tap on one doesn't zoom" {
+  set_time_limit(120s)
+  tab = open_practice()
+  tab.resize(360, 740)
+  tab.set_reduced_motion(true)
+  whole = tab.bounding_box(picture)
+  for _ in 0..2 { tab.tap(place("F", 1)) }
+  wait(1s)
+  expect tab.bounding_box(picture) == whole and said(tab) == []
+  tab.tap("Cut")
+
+  tab.tap("Zoom in")
+  wait(1s)
+  expect tab.bounding_box(picture).width > whole.width
+  tab.tap(place("G", 1))
+  tab.tap("Cut")
+  expect tab.texts(css(".practice .step h3")) == [place("G", 1), place("F", 1)]
+  expect not tab.overflows_horizontally(css("html"))
+}
