@@ -3,8 +3,8 @@ import json
 import test_tabs { BrowserTab, open_blank_tab }
 import ./lesson { Lesson }
 
-pub fn open_lesson(lesson: Lesson, width: Int = 1366) -> BrowserTab {
-  tab = open_blank_tab()
+pub fn open_lesson(lesson: Lesson, width: Int = 1366, browser: Str = "tab") -> BrowserTab {
+  tab = open_blank_tab(browser: browser)
   tab.resize(width, 800)
   tab.store(:local, "lesson", json.encode(lesson))
   tab.visit("/")

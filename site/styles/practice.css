@@ -18,5 +18,5 @@
 .remark svg { flex: none; margin-top: 0.15rem }
 .mistake { font-weight: 600; color: var(--alarm) }
 
-.again { display: flex; flex-wrap: wrap; gap: 0.5rem; padding: 0.75rem 1rem; border-top: 1px solid var(--border) }
+.again { display: flex; flex-wrap: wrap; gap: 0.5rem; padding: 0.75rem 1rem; border-top: 1px solid var(--border); outline: none }
 .again button { flex: 1 1 auto }

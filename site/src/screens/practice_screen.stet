@@ -6,7 +6,6 @@ import ../drawing/labeling { Labeling }
 import ../practice
 import ../rules/attempt { Attempt, Mistake, Outcome }
 import ../rules/guide { Guide }
-import ../session
 import ../wording
 import ./stem_picker { StemPicker, nearest_place }
 import ./step_parts { Note, StepHeading }
@@ -26,9 +25,7 @@ pub view Practice() {
       <Summary guide={@guide} plant={@attempt.plant}/>
       <ParentWarning guide={@guide} plant={@attempt.plant} wanted={@attempt.wanted}/>
       <div class="panel-body"><Outcomes attempt={@attempt}/></div>
-      <div class="again">
-        <button on.click={practice.start_again()}>"Start again"</button>
-      </div>
+      <Again/>
     </div>
   </div>
 }
@@ -119,6 +116,16 @@ view Result() {
   </div>
 }
 
+view Again() {
+  <div class="again" tabindex="-1">
+    <button on.click={practice.start_again()}>"Start again"</button>
+    <button on.click={practice.try_another_plant()}>"Try another plant"</button>
+    if practice.other_stock is not none {
+      <button on.click={practice.return_to_lesson()}>"Back to the lesson's plant"</button>
+    }
+  </div>
+}
+
 // The latest comes first, so that it's in view beside the picture, or just under it on a phone.
 view Outcomes(attempt: Attempt) {
   <section aria-labelledby="outcomes">
@@ -129,7 +136,7 @@ view Outcomes(attempt: Attempt) {
         <li class="step">
           <StepHeading step={outcome.step} specimen={practice.specimen} wanted={attempt.wanted}/>
           <Remarks outcome={outcome}/>
-          <Note text={session.lesson.note_on(outcome.step.cut)}/>
+          <Note text={practice.note_on(outcome.step.cut)}/>
         </li>
       }
     </ol>
