@@ -2,8 +2,9 @@
 import ./growing/growth { grow }
 import ./growing/species { Stock, seed_count }
 import ./rules/attempt { Attempt }
+import ./rules/guide { Step }
 import ./rules/plant { NodeId }
-import ./rules/target { target_for }
+import ./rules/target { demonstration, target_for }
 import ./session
 
 // This is none while the plant is the lesson's own.
@@ -13,10 +14,27 @@ pub var other_stock: Stock? = none
 var begun: Attempt? = none
 pub var picked: NodeId? = none
 
+// How many of its cuts the demonstration has made, while it's showing.
+pub var demonstrated: Size? = none
+
 pub live stock = @other_stock else session.stock
 pub live specimen = grow(@stock)
 live target = target_for(@specimen.plant, session.wanted, Size(session.guide.cuttings))
 pub live attempt = @begun else Attempt(@specimen.plant, session.wanted, @target)
+
+// The attempt that's drawn and listed, which is the trainee's own or the demonstration.
+pub live shown = if @demonstrated is some(made) { way_as_far_as(made) } else { @attempt }
+
+// The cut that the demonstration makes next.
+pub live coming: List<Step> = if @demonstrated is some(made) and made < @target {
+  way_as_far_as(made + 1).guide().steps[made..]
+} else {
+  []
+}
+
+fn way_as_far_as(made: Size) -> Attempt {
+  demonstration(@specimen.plant, session.wanted, @target, made)
+}
 
 // The owner's notes are only about her own plant.
 pub fn note_on(place: NodeId) -> Text {
@@ -38,7 +56,9 @@ fn change(make_change: fn(edit Attempt)) {
   (@begun, @picked) = (changed, none)
 }
 
-pub fn start_again() { (@begun, @picked) = (none, none) }
+pub fn demonstrate(made: Size?) { @demonstrated = made }
+
+pub fn start_again() { (@begun, @picked, @demonstrated) = (none, none, none) }
 
 pub fn try_another_plant() {
   var seed = @stock.seed

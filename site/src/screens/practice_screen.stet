@@ -12,14 +12,20 @@ import ./step_parts { Note, StepHeading }
 import ./summary { ParentWarning, Summary }
 
 pub view Practice() {
-  live attempt = practice.attempt
+  live attempt = practice.shown
   live guide = @attempt.guide()
 
   <div class="workspace practice">
     <section class="stage" aria-label="Practice bench">
       <Task/>
       <Bench attempt={@attempt} guide={@guide} key={practice.stock}/>
-      if @attempt.is_finished { <Result/> } else if @attempt.target > 0 { <Scissors/> }
+      if practice.demonstrated is some(made) {
+        <Playback made={made}/>
+      } else if @attempt.is_finished {
+        <Result/>
+      } else if @attempt.target > 0 {
+        <Scissors/>
+      }
     </section>
     <div class="panel">
       <Summary guide={@guide} plant={@attempt.plant}/>
@@ -31,18 +37,29 @@ pub view Practice() {
 }
 
 view Task() {
+  fn finish() {
+    practice.finish()
+    Window.focus("grade")
+  }
+
+  fn end_demonstration() {
+    practice.demonstrate(none)
+    Window.focus("grade")
+  }
+
   (target, wanted) = (practice.attempt.target, practice.attempt.wanted)
 
   <header class="task">
-    <h2>
-      if target == 0 {
-        "This plant can't spare a cutting."
-      } else {
-        "Take {wording.cuttings(target)}"
+    if target == 0 {
+      <h2>"This plant can't spare a cutting."</h2>
+    } else if practice.demonstrated is not none {
+      <h2>"Demonstration: {wording.cuttings(target)}"</h2>
+      <button on.click={end_demonstration()}>"Back to my attempt"</button>
+    } else {
+      <h2>"Take {wording.cuttings(target)}"</h2>
+      if not practice.attempt.is_finished {
+        <button id="finish" on.click={finish()}>"Finish"</button>
       }
-    </h2>
-    if target > 0 and not practice.attempt.is_finished {
-      <button id="finish" on.click={practice.finish()}>"Finish"</button>
     }
     <p>
       "{practice.stock.title()}. {wording.needs(wanted)} A pot holds {wording.cuttings(wanted.per_pot)}."
@@ -59,8 +76,8 @@ view Bench(attempt: Attempt, guide: Guide) {
   <StemPicker
     specimen={practice.specimen}
     layout={@layout}
-    labeling={Labeling(practice.specimen, @layout, [], @gone)}
-    places={attempt.places()}
+    labeling={Labeling(practice.specimen, @layout, practice.coming, @gone)}
+    places={practice.attempt.places()}
     chosen={if practice.picked is some(place) { [place] } else { [] }}
     sighted={practice.picked}
     on.pick={practice.pick(value)}
@@ -70,6 +87,7 @@ view Bench(attempt: Attempt, guide: Guide) {
       guide={@set_out}
       made={guide.steps.size}
       layout={@layout}
+      lit={practice.coming.flat_map(step => step.nodes)}
     />
   </StemPicker>
 }
@@ -102,10 +120,15 @@ view Scissors() {
 }
 
 view Result() {
+  fn demonstrate() {
+    practice.demonstrate(0)
+    Window.focus("demonstrate")
+  }
+
   attempt = practice.attempt
 
   <div class="caption controls">
-    <p class="grade" tabindex="-1" autofocus>
+    <p id="grade" class="grade" tabindex="-1">
       if attempt.has_passed() {
         <strong class="success">"Passed"</strong>
       } else {
@@ -113,6 +136,33 @@ view Result() {
         " {attempt.mistakes().with_noun("mistake", "mistakes")}, {wording.cuttings(attempt.missing())} missing."
       }
     </p>
+    <button class="primary" on.click={demonstrate()}>"Show me a way"</button>
+  </div>
+}
+
+view Playback(made: Size) {
+  next = practice.coming.first()?.cut
+
+  <div class="caption controls">
+    <p role="status">
+      if next is some(cut) {
+        "Next: " <strong>{practice.specimen.locate(cut)}</strong>
+      } else {
+        "That meets the target, with no mistake."
+      }
+    </p>
+    <div class="row">
+      <button disabled={made == 0} on.click={practice.demonstrate(made - 1)}>"Back"</button>
+      <button
+        id="demonstrate"
+        class="primary"
+        disabled={next is none}
+        on.click={practice.demonstrate(made + 1)}
+      >
+        <Icon name={icons.scissors}/>
+        if next is none { "No cuts left" } else { "Make cut {made + 1}" }
+      </button>
+    </div>
   </div>
 }
 

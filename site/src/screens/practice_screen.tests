@@ -89,6 +89,48 @@ test "the guide's own cuts don't pass, since one is waste, and nor does no cut a
   expect grade(tab) == "Not yet 0 mistakes, 4 cuttings missing."
 }
 
+test "Show me a way goes through the suggested cuts one at a time, and never says Passed" {
+  tab = open_practice()
+  way = [place("B", 5), place("B", 4), place("C", 4), place("J", 1)]
+  make_cuts(tab, if each(true, false) { way } else { [place("D", 2)] })
+  expect not tab.is_visible("Show me a way")
+  tab.click("Finish")
+  own = (grade(tab), said(tab), figures(tab))
+
+  tab.click("Show me a way")
+  expect standing_nodes(tab) == 32 and tab.is_disabled("Back") and tab.is_focused("Make cut 1")
+  for at, name in way {
+    expect heading(tab) == "Demonstration: 4 cuttings" and not tab.screen().contains("Passed")
+    expect tab.texts(css(".caption p")) == ["Next: {name}"] and said(tab).size == at
+    expect tab.texts(css(".practice .cut-mark")) == ["{at + 1}"]
+    expect tab.count(css(".stem-button")) == 0
+    tab.click("Make cut {at + 1}")
+  }
+
+  expect tab.texts(css(".practice .step h3")).reversed() == way
+  expect figures(tab) == ["4", "2", "0", "22 of 30"] and tab.count(css(".mistake")) == 0
+  expect tab.is_disabled("No cuts left") and not tab.screen().contains("Passed")
+  tab.click("Back")
+  expect figures(tab) == ["3", "1", "0", "24 of 30"]
+
+  tab.click("Back to my attempt")
+  expect (grade(tab), said(tab), figures(tab)) == own
+}
+
+test "a demonstration ends when the attempt starts over" {
+  (staff, owner) = (open_practice(), open_tab("/"))
+  for button in ["Finish", "Show me a way", "Make cut 1", "Make cut 2"] { staff.click(button) }
+  if each(true, false) {
+    staff.click("Start again")
+    expect heading(staff) == "Take 4 cuttings"
+  } else {
+    owner.type("Leaves the parent needs", "28")
+    expect heading(staff) == "Take 1 cutting"
+  }
+
+  expect standing_nodes(staff) == 32 and staff.count(css(".stem-button")) == 32
+}
+
 test "the target follows the requirements" {
   (slider, count, expected) = each(
     ("Leaves the parent needs", "25", "Take 2 cuttings"),
@@ -195,4 +237,17 @@ test "on a phone a tap picks a stem, zoomed or not, and a double tap on one does
   tab.tap("Cut")
   expect tab.texts(css(".practice .step h3")) == [place("G", 1), place("F", 1)]
   expect not tab.overflows_horizontally(css("html"))
+}
+
+test "nothing is cut off on a phone, in an attempt, its result or the demonstration" {
+  set_time_limit(120s)
+  tab = open_practice()
+  tab.resize(320, 640)
+  tab.set_reduced_motion(true)
+  for button in ["Try another plant", "Finish", "Show me a way", "Make cut 1"] {
+    tab.click(button)
+    for part in ["html", "[role=tablist]", ".stage", ".task", ".controls", ".panel"] {
+      expect not tab.overflows_horizontally(css(part))
+    }
+  }
 }
