@@ -53,7 +53,8 @@ view Page() {
         view label(screen) { {screen.label} }
       </tabs.Tabs>
     </header>
-    <main>
+    // A practice link shows no cuts as it loads, or behind its question.
+    <main class.veiled={sharing.arriving == :practice}>
       <tabs.Panel id="screens">
         if @screen == :marking { <Marking/> }
         // The key starts the rehearsal over when its cuts change, so that none is skipped.
@@ -64,7 +65,7 @@ view Page() {
       </tabs.Panel>
     </main>
     <WipeQuestion/>
-    <LinkOpener/>
+    <LinkOpener on.open={if value == :practice { @screen = :practice }}/>
     <toasts.ToastList/>
     <tooltips.Tooltips/>
   </div>

@@ -9,7 +9,14 @@ import ./example { example_lesson }
 import ./lesson { Lesson }
 import ./session
 
-const prefix = "lesson="
+// A practice link opens on the Practice screen, and any other leaves the screen as it is.
+pub table LinkKind | prefix: Str | opens: Str     | copied: Str {
+  lesson           | "lesson="   | "the guide"    | "Copied a link to this plant, with its cuts and notes."
+  practice         | "practice=" | "the practice" | "Copied a link that opens this plant on Practice."
+}
+
+// The kind of the link that's in the address, until it has been opened or declined.
+pub live arriving = LinkKind.all.first_where(kind => router.fragment().starts_with(kind.prefix))
 
 fn encode(shared: Lesson) -> Text { codec.base64_url(json.encode(shared)) }
 
@@ -18,12 +25,12 @@ fn decode(code: Str) -> Lesson? {
   json.try_decode<Lesson>(try bytes.utf8())
 }
 
-pub action copy_link() {
+pub action copy_link(kind: LinkKind) {
   skip if running
 
   (path, _) = router.url.cut('#')
-  if await Clipboard.write("{window.origin}{path}#{prefix}{encode(session.lesson)}") {
-    toasts.show("Copied a link to this plant, with its cuts and notes.", kind: :success)
+  if await Clipboard.write("{window.origin}{path}#{kind.prefix}{encode(session.lesson)}") {
+    toasts.show(kind.copied, kind: :success)
   } else {
     toasts.show("This browser wouldn't copy the link.", kind: :error)
   }
@@ -31,11 +38,15 @@ pub action copy_link() {
 
 // This draws its own question. `dialog.confirm` would take a link that's pasted into an open tab
 // for a press of Back, and decline it.
-pub view LinkOpener() {
+pub view LinkOpener(on.open: LinkKind) {
   var offered: Lesson? = none
 
   fn answer(is_accepted: Bool) {
-    if is_accepted and @offered is some(shared) { session.open(shared) }
+    if is_accepted and @offered is some(shared) and @arriving is some(kind) {
+      session.open(shared)
+      on.open(kind)
+    }
+
     @offered = none
 
     // Otherwise a reload would open the link again, over any changes made since.
@@ -46,8 +57,8 @@ pub view LinkOpener() {
     restart on router.fragment()
 
     @offered = none
-    fragment = router.fragment()
-    @offered = decode(fragment.strip_prefix(prefix) else return)
+    kind = @arriving else return
+    @offered = decode(router.fragment()[kind.prefix.size..])
     if @offered is none {
       toasts.show("That link is damaged, so nothing was opened.", kind: :error)
       answer(false)
@@ -56,9 +67,9 @@ pub view LinkOpener() {
     }
   }
 
-  if @offered is some(shared) {
+  if @offered is some(shared) and @arriving is some(kind) {
     <dialog.AlertDialog aria-labelledby="offer" on.close={answer(false)}>
-      <h2 id="offer">"Open the guide for {shared.stock.title()}?"</h2>
+      <h2 id="offer">"Open {kind.opens} for {shared.stock.title()}?"</h2>
       <p>"It replaces the plant, the cuts and the notes that you have here."</p>
       <footer>
         <button on.click={answer(false)}>"Keep mine"</button>

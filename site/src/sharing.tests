@@ -1,4 +1,6 @@
-import test_tabs { css, open_tab }
+import test_tabs { css, open_blank_tab, open_tab }
+import ./opening { open_lesson }
+import ./practicing { heading, make_cuts, place, said, standing_nodes, young_jade }
 
 fn link_to_jade() -> Text {
   tab = open_tab("/", browser: "owner")
@@ -71,4 +73,86 @@ test "an old link still gives the guide that was printed with it" with test_tabs
     "2 cuttings, up to 2 to a pot.",
     "A cutting needs at least 3 nodes and 4 leaves. The parent needs 40 leaves.",
   ]
+}
+
+fn link_to(shared: Lesson, button: Str = "Copy practice link") -> Text {
+  tab = open_lesson(shared, browser: "owner")
+  tab.click("Cutting guide")
+  tab.click(button)
+  link = tab.copied() else panic("nothing was copied")
+  "/#{link.cut('#').1 else panic("the link has no lesson")}"
+}
+
+test "on a first visit, a practice link opens on Practice, and a reload doesn't open it again"
+    with test_tabs {
+  tab = open_tab(link_to(young_jade))
+  expect heading(tab) == "Take 4 cuttings" and standing_nodes(tab) == 18
+  expect tab.count(css(".practice .species-jade")) == 1
+  tab.reload()
+  expect tab.is_visible("Suggest cuts") and tab.count(css(".stage .species-jade")) == 1
+}
+
+test "a practice link asks first, and declining keeps the lesson, the screen and its place"
+    with test_tabs {
+  tab = open_tab("/")
+  tab.click("Remove cut 2")
+  screen = each("Mark the cuts", "Rehearse", "Practice", "Cutting guide")
+  tab.click(screen)
+  if screen == "Rehearse" { tab.click("Make cut 1") }
+  if screen == "Practice" { make_cuts(tab, [place("F", 1)]) }
+
+  (before, link) = (tab.screen(), link_to(young_jade))
+  tab.visit(link)
+  expect tab.is_visible("Open the practice for Jade plant no. 2?")
+  tab.click("Keep mine")
+  expect tab.screen() == before
+
+  tab.visit(link)
+  tab.click("Open it")
+  expect heading(tab) == "Take 4 cuttings" and standing_nodes(tab) == 18
+}
+
+test "a practice link never shows the cuts, even in a browser that has an earlier version of them"
+    with test_tabs {
+  var revised = example_lesson()
+  revised.wanted.per_pot = 5
+  link = link_to(revised)
+  tab = open_blank_tab()
+  is_asked = each(false, true)
+  if is_asked {
+    earlier = open_tab("/")
+    earlier.type("Cuttings to a pot", "4")
+    expect earlier.texts(css(".cut-mark, .step")).size == 10
+  }
+
+  always(
+    () => tab.texts(css(".cut-mark, .step")).is_empty(),
+    () => {
+      tab.visit(link)
+      if is_asked { tab.click("Open it") }
+    },
+  )
+
+  expect heading(tab) == "Take 4 cuttings" and tab.has_text(css(".task"), "A pot holds 5 cuttings.")
+}
+
+test "a link starts an attempt over if its cuts differ, and not for their order or notes"
+    with test_tabs {
+  var shared = example_lesson()
+  shared.cuts.reverse()
+  shared.set_note(23, "New.")
+  is_same = each(true, false)
+  if not is_same { shared.remove_cut(14) }
+
+  tab = open_tab("/")
+  tab.click("Practice")
+  make_cuts(tab, [place("F", 1)])
+  tab.visit(link_to(shared, each("Copy link", "Copy practice link")))
+  expect heading(tab) == "Take 4 cuttings" and said(tab).size == Int(is_same)
+}
+
+test "a practice link that's been cut short changes nothing" with test_tabs {
+  tab = open_tab(link_to(young_jade).first_bytes(60))
+  expect tab.is_visible("That link is damaged, so nothing was opened.")
+  expect tab.texts(css(".cuts .step")).size == 5
 }

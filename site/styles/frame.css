@@ -28,6 +28,10 @@ strong[class*="fate-"] { color: var(--fate) }
 .cut-line, .letter-line, .stem-letter { pointer-events: none }
 .aim { stroke: var(--ink); stroke-width: 2.5; stroke-dasharray: 5 3; pointer-events: none }
 
+@media screen {
+  .veiled { visibility: hidden }
+}
+
 @media screen and (max-width: 36rem) {
   .app { padding-inline: 0.6rem }
   [role="tablist"], [role="tab"] { flex: 1 1 auto; justify-content: center }
