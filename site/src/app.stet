@@ -11,6 +11,9 @@ import ./screens/wipe_question { WipeQuestion }
 import ./session
 import ./sharing { LinkOpener }
 
+// The lesson only changes by being saved, so nothing on Practice can change it.
+claim never uses Storage.set except [Marking, WipeQuestion, LinkOpener, obey]
+
 table Screen | label: Str {
   marking    | "Mark the cuts"
   rehearsal  | "Rehearse"
@@ -19,6 +22,13 @@ table Screen | label: Str {
 }
 
 type Shortcut = undo | redo
+
+fn obey(shortcut: Shortcut) {
+  match shortcut {
+    :undo => session.undo_change()
+    :redo => session.redo_change()
+  }
+}
 
 view Page() {
   var screen = Screen.marking
@@ -30,11 +40,7 @@ view Page() {
 
   fn press(event: KeyEvent) {
     if @screen != :marking { return }
-    shortcut = @listener.press(event, @commands) else return
-    match shortcut {
-      :undo => session.undo_change()
-      :redo => session.redo_change()
-    }
+    obey(@listener.press(event, @commands) else return)
   }
 
   <div class="app" on.keydown={press(event)}>

@@ -51,6 +51,8 @@ pub spec fn cut_below(plant: Plant, cuts: [NodeId], id: NodeId) -> NodeId? {
   cut_below(plant, cuts, try plant.nodes[id].below)
 }
 
+pub spec fn is_ascending(ids: [NodeId]) -> Bool { ids.strictly_sorted((id, later) => id < later) }
+
 // Splits the nodes into those that a cut takes away, and those that it leaves.
 fn snip(plant: Plant, attached: [NodeId], cut: NodeId) -> (List<NodeId>, List<NodeId>) {
   proved require every id in attached { id < plant.nodes.size }
@@ -86,13 +88,17 @@ pub fn divide(plant: Plant, cuts: [NodeId]) -> Division {
   }
 
   claim every piece in result.pieces {
-    every id in piece.nodes { cut_below(plant, cuts, id) == piece.cut }
+    every id in piece.nodes {
+      id < plant.nodes.size and cut_below(plant, cuts, id) == piece.cut
+    }
   }
 
   claim every id in result.parent { id < plant.nodes.size and cut_below(plant, cuts, id) is none }
   claim every id in 0..plant.nodes.size {
     if cut_below(plant, cuts, id) is none { result.parent.has(id) }
   }
+
+  claim is_ascending(result.parent) and every piece in result.pieces { is_ascending(piece.nodes) }
 
   // The cuts go from the tips inward, and nobody is asked to cut a stem that has already come off.
   claim every later in 0..result.pieces.size {
@@ -132,6 +138,7 @@ pub fn divide(plant: Plant, cuts: [NodeId]) -> Division {
       attached.count(it => it == id) + pieces.sum(piece => piece.nodes.count(it => it == id)) == 1
     }
 
+    invariant is_ascending(attached) and every piece in pieces { is_ascending(piece.nodes) }
     invariant attached.size + pieces.sum(piece => piece.nodes.size) == plant.nodes.size
     invariant leaves_among(plant, attached) + pieces.sum(piece => leaves_among(plant, piece.nodes))
       == plant.nodes.sum(node => node.leaves)

@@ -19,7 +19,9 @@ pub view Printout() {
         <p><i>{session.stock.species.latin}</i>", {session.stock.age.name}"</p>
       </hgroup>
       <button on.click={sharing.copy_link(:lesson)}><Icon name={icons.link}/>"Copy link"</button>
-      <button on.click={sharing.copy_link(:practice)}><Icon name={icons.link}/>"Copy practice link"</button>
+      <button on.click={sharing.copy_link(:practice)}>
+        <Icon name={icons.link}/>"Copy practice link"
+      </button>
       <button class="primary" on.click={Window.print()}><Icon name={icons.printer}/>"Print"</button>
     </header>
     <ParentWarning guide={session.guide} plant={session.specimen.plant} wanted={session.wanted}/>

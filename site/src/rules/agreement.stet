@@ -1,0 +1,87 @@
+// The proof that Practice and the first screen can't disagree about the same cuts.
+import ./attempt { Attempt }
+import ./guide { Guide, Step }
+import ./later_cuts {
+  guide_has_the_parts, is_true_of, part_is_unique, piece_stays, same_cuts_same_parent,
+}
+import ./plant { NodeId, Plant }
+import ./requirements { Requirements }
+
+// The first screen gives the same pieces, verdicts and totals, in whatever order it has the cuts.
+pub proof fn agrees_with_first_screen(attempt: Attempt, marked: [NodeId]) {
+  require every id in 0..attempt.plant.nodes.size { marked.has(id) == attempt.cuts().has(id) }
+
+  spec own = attempt.guide()
+  spec first = Guide(attempt.plant, marked, attempt.wanted)
+  claim own.steps.size == first.steps.size
+  claim every step in own.steps {
+    any same in first.steps { same == Step { ..step, number: same.number, pot: same.pot } }
+  }
+
+  claim first == Guide { ..own, steps: first.steps }
+  claim attempt.cuttings() == first.cuttings
+
+  (plant, cuts, wanted) = (attempt.plant, attempt.cuts(), attempt.wanted)
+  prove every step in own.steps { is_true_of(plant, marked, wanted, step) } by {
+    piece_stays(plant, cuts, marked, step.cut, step.nodes)
+  }
+
+  true_steps_are_the_guides(plant, cuts, wanted, own.steps)
+  true_steps_are_the_guides(plant, marked, wanted, own.steps)
+  same_cuts_same_parent(plant, cuts, marked, wanted)
+}
+
+proof fn true_steps_are_the_guides(
+  plant: Plant,
+  cuts: [NodeId],
+  wanted: Requirements,
+  steps: [Step],
+) {
+  require steps.all_distinct(step => step.cut)
+  require every step in steps { cuts.has(step.cut) and is_true_of(plant, cuts, wanted, step) }
+  require every id in 0..plant.nodes.size {
+    if cuts.has(id) {
+      any step in steps { step.cut == id }
+    }
+  }
+
+  spec guide = Guide(plant, cuts, wanted)
+  claim steps.size == guide.steps.size
+  claim steps.count(step => step.verdict == :cutting) == guide.cuttings
+  claim every step in steps {
+    any same in guide.steps { same == Step { ..step, number: same.number, pot: same.pot } }
+  }
+
+  guide_has_the_parts(plant, cuts, wanted)
+  prove every step in steps {
+    every same in guide.steps {
+      if same.cut == step.cut { same == Step { ..step, number: same.number, pot: same.pot } }
+    }
+  } by {
+    if same.cut == step.cut {
+      part_is_unique(plant, cuts, step.cut, step.nodes, same.nodes)
+    }
+  }
+
+  as_many(steps, guide.steps)
+  as_many(
+    steps.filter(step => step.verdict == :cutting),
+    guide.steps.filter(step => step.verdict == :cutting),
+  )
+}
+
+proof fn as_many(steps: [Step], others: [Step]) {
+  require steps.all_distinct(step => step.cut) and others.all_distinct(step => step.cut)
+  require every step in steps {
+    any other in others { other.cut == step.cut }
+  }
+
+  require every other in others {
+    any step in steps { other.cut == step.cut }
+  }
+
+  claim steps.size == others.size
+
+  pigeonhole(steps, step => step.cut, others.map(step => step.cut))
+  pigeonhole(others, step => step.cut, steps.map(step => step.cut))
+}
