@@ -38,8 +38,6 @@ pub proof fn part_is_unique(
 ) {
   require is_part(plant, cuts, cut, one) and is_part(plant, cuts, cut, other)
   claim one == other
-
-  same_members_sorted(one, other, (id, later) => id < later)
 }
 
 proof fn piece_is_a_part(plant: Plant, cuts: [NodeId], at: Size) {
@@ -48,13 +46,6 @@ proof fn piece_is_a_part(plant: Plant, cuts: [NodeId], at: Size) {
   require at < pieces.size
 
   claim is_part(plant, cuts, pieces[at].cut, pieces[at].nodes)
-
-  prove every id in 0..plant.nodes.size {
-    if cut_below(plant, cuts, id) == pieces[at].cut { pieces[at].nodes.has(id) }
-  } by {
-    prove pieces.sum(piece => piece.nodes.count(it => it == id)) == 1
-    prove any piece in pieces { piece.nodes.has(id) }
-  }
 }
 
 pub proof fn guide_has_the_parts(plant: Plant, cuts: [NodeId], wanted: Requirements) {
@@ -124,8 +115,6 @@ pub proof fn piece_stays(
 
   prove every id in 0..plant.nodes.size {
     (cut_below(plant, first, id) == cut) == (cut_below(plant, all, id) == cut)
-  } by {
-    node_stays_with_its_cut(plant, first, all, id)
   }
 }
 
@@ -157,14 +146,6 @@ pub proof fn same_cuts_same_parent(
 ) {
   require every id in 0..plant.nodes.size { cuts.has(id) == others.has(id) }
   claim Guide(plant, cuts, wanted).parent_nodes == Guide(plant, others, wanted).parent_nodes
-
-  guide_has_the_parts(plant, cuts, wanted)
-  guide_has_the_parts(plant, others, wanted)
-  prove every id in 0..plant.nodes.size {
-    cut_below(plant, cuts, id) == cut_below(plant, others, id)
-  } by {
-    node_stays_with_its_cut(plant, cuts, others, id)
-  }
 
   part_is_unique(
     plant,

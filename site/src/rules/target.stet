@@ -29,15 +29,17 @@ pub fn demonstration(plant: Plant, wanted: Requirements, target: Size, made: Siz
   // It isn't finished, so it's never said to have passed.
   claim not result.is_finished
 
+  // There are as many cuts in this order as were suggested, so it doesn't run out.
   proof enough_are_suggested(plant, wanted)
   order = suggested_order(plant, wanted)
   var shown = Attempt(plant, wanted, target)
   for at, cut in order[..made] {
-    invariant shown.plant == plant and shown.wanted == wanted and shown.target == target
     invariant not shown.is_finished and shown.cuts() == order[..at] and shown.cuttings() == at
     invariant every outcome in shown.outcomes { outcome.mistakes.is_empty() }
 
     proof suggested_cut_is_good(plant, wanted, at)
+
+    // A trainee could make this cut too.
     prove shown.places().has(cut)
 
     // allow(slow-guard): a plant has at most 50 nodes.
@@ -58,7 +60,6 @@ proof fn enough_are_suggested(plant: Plant, wanted: Requirements) {
   claim steps.size == cuts.size and every step in steps { step.verdict == :cutting }
 
   guide_has_the_parts(plant, cuts, wanted)
-  prove Guide(plant, [], wanted).steps.is_empty()
   pigeonhole(steps, step => step.cut, cuts)
 }
 
