@@ -57,6 +57,18 @@ test "every label can be read, on each screen and on paper" {
   expect_clear_labels(tab, stems + cuts)
 }
 
+test "every label can be read on Practice, and in its demonstration" {
+  set_time_limit(120s)
+  (stock, stems) = each((jade, 11), (coleus, 16), (inch_plant, 14))
+  tab = open_lesson(Lesson { stock }, width: each(1366, 360))
+  tab.set_reduced_motion(true)
+  for (button, count) in [("Practice", stems), ("Finish", stems), ("Show me a way", stems + 1)] {
+    tab.click(button)
+    expect tab.texts(css(".stem-letter, .cut-mark")).size == count
+    expect faults(tab, ".picture") == []
+  }
+}
+
 test "every label can be read on a plant that's cut at every node" {
   set_time_limit(120s)
   cuts = List.filled_by(50, node => Cut { node })

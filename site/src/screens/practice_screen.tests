@@ -1,6 +1,9 @@
 import test_tabs { BrowserTab, css, open_tab, role, wait }
+import ../growing/species { Stock }
+import ../lesson { Lesson }
 import ../opening { open_lesson }
 import ../practicing { figures, grade, heading, make_cuts, place, said, standing_nodes, young_jade }
+import ../rules/requirements { Requirements }
 
 with test_tabs
 
@@ -250,4 +253,23 @@ test "nothing is cut off on a phone, in an attempt, its result or the demonstrat
       expect not tab.overflows_horizontally(css(part))
     }
   }
+}
+
+test "the largest plant can be cut at every node, with a pot for each" {
+  set_time_limit(120s)
+  tab = open_lesson(Lesson {
+    stock: Stock { species: :coleus, age: :overgrown, seed: 9396 },
+    wanted: Requirements { min_nodes: 1, min_leaves: 0, parent_leaves: 0, per_pot: 1 },
+  })
+
+  tab.click("Practice")
+  expect heading(tab) == "Take 46 cuttings"
+  for id in reverse 0..50 {
+    tab.press_in(css("#stem-{id}"), "enter")
+    tab.click("Cut")
+  }
+
+  tab.click("Finish")
+  expect grade(tab) == "Not yet 4 mistakes, 0 cuttings missing."
+  expect figures(tab)[..3] == ["50", "50", "0"] and tab.count(css(".planted")) == 50
 }
