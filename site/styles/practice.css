@@ -1,6 +1,6 @@
 /* The task, the scissors and what's said of each cut. */
 
-.task { display: flex; flex-wrap: wrap; align-items: center; justify-content: space-between; gap: 0.15rem 0.75rem; padding: 0.75rem 1rem 0 }
+.task { display: flex; flex-wrap: wrap; align-items: center; justify-content: space-between; gap: 0.15rem 0.75rem; padding: 0.75rem 1rem 0.4rem }
 .task h2 { margin: 0; font-size: 1.5rem; line-height: 2.25rem; font-variant-numeric: lining-nums }
 .task p { width: 100%; margin: 0; font-size: 0.9rem; color: var(--muted-foreground) }
 

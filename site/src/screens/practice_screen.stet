@@ -18,7 +18,12 @@ pub view Practice() {
   <div class="workspace practice">
     <section class="stage" aria-label="Practice bench">
       <Task/>
-      <Bench attempt={@attempt} guide={@guide} key={practice.stock}/>
+      // The key shows a new plant or the demonstration whole, however it was zoomed.
+      <Bench
+        attempt={@attempt}
+        guide={@guide}
+        key={(practice.stock, practice.demonstrated is none)}
+      />
       if practice.demonstrated is some(made) {
         <Playback made={made}/>
       } else if @attempt.is_finished {

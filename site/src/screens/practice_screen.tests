@@ -273,3 +273,16 @@ test "the largest plant can be cut at every node, with a pot for each" {
   expect grade(tab) == "Not yet 4 mistakes, 0 cuttings missing."
   expect figures(tab)[..3] == ["50", "50", "0"] and tab.count(css(".planted")) == 50
 }
+
+test "the zoom outlasts a cut, but the demonstration and another plant are shown whole" {
+  set_time_limit(120s)
+  tab = open_practice()
+  tab.set_reduced_motion(true)
+  whole = tab.bounding_box(picture)
+  tab.click("Zoom in")
+  make_cuts(tab, [place("G", 1)])
+  tab.click("Finish")
+  expect tab.bounding_box(picture).width > whole.width
+  tab.click(each("Show me a way", "Try another plant"))
+  expect tab.bounding_box(picture).width == whole.width
+}
