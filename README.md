@@ -11,7 +11,7 @@ It runs in the browser, with no server. It's written in Stet, whose pages are ex
 - **Practice.** Staff cut the plant themselves, toward a target, and can't mend a cut. They're told of each piece and each mistake only once the cut is made. After *Finish*, *Show me a way* steps through an attempt that would pass.
 - **Cutting guide.** Print the numbered guide, which has the species' advice above its steps, or copy a link that holds the plant, the cuts and the notes. A practice link holds the same, and opens on Practice.
 
-With a keyboard, Tab to the plant, move with the arrows and cut with Enter. Ctrl+Z undoes, and Ctrl+Shift+Z redoes. To zoom, pinch, double-click away from the stems or use the buttons. A zoomed picture follows the keyboard. A double click or tap on a stem does what a single one does.
+With a keyboard, Tab to the plant, move with the arrows and cut with Enter. On Practice, Enter picks, and after *Cut* the keyboard is back on the stump. On the first screen, Ctrl+Z undoes, and Ctrl+Shift+Z redoes. To zoom, pinch, double-click away from the stems or use the buttons. A zoomed picture follows the keyboard. A double click or tap on a stem does what a single one does.
 
 *Clear*, *Grow another* and a change of species or size ask first if they'd drop a note that isn't blank, and say how many. The question closes, and drops nothing, if a link or another tab changes the lesson.
 
@@ -42,15 +42,24 @@ These are proved for every plant, set of cuts and requirements, in site/src/rule
 - Suggested cuts are all on the parent, and none is just above the soil. So each stem that you've left in the soil keeps its lowest node.
 - If nothing is suggested, then no one cut on the parent, other than at the soil, would give another cutting and leave it enough leaves.
 
+These are proved of Practice, in the same folder.
+
+- A cut takes all that's still attached above it, and only what's left on the parent can be cut. Nothing can be once the attempt is finished, or if the target is 0. A cut changes nothing that was said of an earlier one.
+- An attempt's pieces, verdicts and totals are those that the first screen gives for the same cuts, marked in any order. Its cuts are numbered, and its pots fill, in the order made.
+- Each of the three mistakes is recorded just when it's made, and once. An attempt has passed just when it's finished, with at least the target's cuttings and no mistake. The order of a cut's mistakes, the advice and the two numbers after "Not yet" are only tested.
+- The target follows its rule, and can always be met: the demonstration's cuts can all be made, each gives a cutting, and none is a mistake. They're the suggested ones, in the guide's order, and the demonstration never counts as passed.
+
 These are proved too.
 
 - Every cut that a picture is given has its number there. The room that's kept for each number and letter is of full size, is inside the picture, and overlaps no other's (site/src/drawing/).
 - Adding a cut, removing one or writing its note leaves the plant, the requirements and every other cut and note as they were. Another plant starts with no cuts, and keeps the requirements (site/src/lesson.stet).
 - The function behind *Clear* and a new plant drops no note that isn't blank, unless it's told that you've agreed. If there's no such note it goes ahead, and the number of notes that it reports is the number that go (site/src/lesson.stet). Asking you, and passing on your answer, are only tested.
 
+The compiler checks that nothing saves the lesson but the first screen, its question about notes, a link and the shortcuts for Undo and Redo (site/src/app.stet). That those shortcuts do nothing on Practice is only tested.
+
 Which of two cuts is higher rests on a small definition, `Plant.height`, which has its own test. The proofs are about what functions return, and stop short of the views and the styles. They don't show that the page never panics, or that growing a plant always ends.
 
-Two things are checked as the page runs: that the requirements and the seed in a saved lesson or a link are in range, and that a picture has at most 88 labels. A test shows that no plant can have more than 74.
+Three things are checked as the page runs: that the requirements and the seed in a saved lesson or a link are in range, that a trainee's cut is on a place that's left, and that a picture has at most 88 labels. A test shows that no plant can have more than 74.
 
 These are only tested.
 
@@ -66,6 +75,8 @@ These are only tested.
 - A seed always grows the same branching plant. For 100 of the 10,000 seeds, in every species and size, a test pins each node's letter, place and leaves, and the node that it grows from. Another opens an old link, and reads its guide.
 - Suggestions go on after the first, and leave your own pieces with the nodes that they had.
 - A rehearsal leaves no cut out.
+- Practice shows its target, outcomes and figures, tells nothing of a piece before its cut, and shows a note only after its cut, on your plant. It starts over when it should, and leaves your guide, links and Undo alone.
+- A practice link opens on Practice, and shows no cut on the way, even behind its question.
 - Saving, a crash that empties the browser's local storage, Undo, links, two tabs at once, the keyboard, touch and the fit on a phone.
 
 ## Decisions
@@ -78,6 +89,10 @@ The brief leaves these open.
 - A parent that's short of leaves, or has no node left, gets a warning, but the cut is allowed, since a mistake can be worth showing.
 - The leaves of a buried node are drawn standing up out of the mix. A cutting that's large, or hangs below its cut, is drawn with a longer first stem, so that no second node is buried.
 - A label with no room in its usual place turns aside or moves further out, and is never dropped or shrunk. It may cover a leaf, a stem or the edge of a node. A letter that's nearer to another node than to its own has a line to its own.
+- Practice lists the latest cut first, so that it's in view, and sets out the target's pots from the start. With a target of 0 it has no *Finish*, so nobody passes by doing nothing.
+- The demonstration marks each cut before making it, and shows your note on it afterward. *Back to my attempt* returns to the trainee's own result.
+- A link with the same plant, cuts and requirements doesn't restart an attempt, even one on another plant.
+- A practice link isn't a lock. The other screens still have your cuts, and a reload opens on the first.
 
 ## The code
 
@@ -88,11 +103,12 @@ The brief leaves these open.
 
 | In site/src/ | |
 |-|-|
-| rules/ | The plant as a tree, its division, the guide and the suggestions, with their claims |
+| rules/ | The plant as a tree, its division, the guide, the suggestions, and a practice attempt and its target, with their claims |
 | growing/ | The species, and how a seed grows into a shape |
 | drawing/ | Where each part and label goes in the picture, and its SVG |
-| screens/ | The three screens and their parts |
+| screens/ | The four screens and their parts |
 | lesson.stet, session.stet, sharing.stet | What's saved, how it's changed and undone, and links |
+| practice.stet | The attempt that's under way, which isn't saved |
 
 A saved lesson holds a seed, and not a plant. So a change to how plants grow moves people's cuts to other stems, and the tests in growth.tests are there to catch one.
 
