@@ -156,3 +156,17 @@ test "a practice link that's been cut short changes nothing" with test_tabs {
   expect tab.is_visible("That link is damaged, so nothing was opened.")
   expect tab.texts(css(".cuts .step")).size == 5
 }
+
+test "a link to a smaller plant can open, unasked, in an attempt or a demonstration"
+    with test_tabs {
+  tab = open_tab("/")
+  tab.click("Practice")
+  make_cuts(tab, [place("B", 5)])
+  tab.press_in(place("C", 5), "enter")
+  if each(false, true) {
+    for button in ["Finish", "Show me a way", "Make cut 1"] { tab.click(button) }
+  }
+
+  tab.visit(link_to(young_jade, "Copy link"))
+  expect heading(tab) == "Take 4 cuttings" and standing_nodes(tab) == 18 and said(tab) == []
+}
