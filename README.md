@@ -7,7 +7,7 @@ It runs in the browser, with no server. It's written in Stet, whose pages are ex
 ## Using it
 
 - **Mark the cuts.** Point at a stem to see what would come off. Click to cut it, and again to mend it. Set your requirements, and write a note on any cut. *Suggest cuts* finds more cuttings on what's left of the parent, from the highest tips first, so it may not find the most. Each piece has a line around it, which is solid for a cutting and dashed for waste. The parent has none.
-- **Rehearse.** Go through the cuts one at a time, and watch each piece go to its pot or to the compost. A cutting's lowest node is buried, and its roots grow from there. It starts over if a link or another tab changes the plant or its cuts.
+- **Rehearse.** Go through the cuts one at a time, and watch each piece go to its pot or to the compost. A cutting's lowest node is buried, and its roots grow from there. It starts over if a link or another tab changes the plant, its cuts or their order.
 - **Practice.** Staff cut the plant themselves, toward a target, and can't mend a cut. They're told of each piece and each mistake only once the cut is made. After *Finish*, *Show me a way* steps through an attempt that would pass.
 - **Cutting guide.** Print the numbered guide, which has the species' advice above its steps, or copy a link that holds the plant, the cuts and the notes. A practice link holds the same, and opens on Practice.
 
@@ -17,10 +17,18 @@ With a keyboard, Tab to the plant, move with the arrows and cut with Enter. On P
 
 The browser keeps one plant at a time, so copy its link if you want to come back to it after growing another. Undo goes back as far as the last reload, or the last change in another tab. If what's saved can't be read, the page opens with the example.
 
+### One stem at a time
+
+- With this requirement ticked, each stem's cuts come one after another, from its highest to its lowest. A cut belongs to the stem that its name begins with.
+- No cut is on a piece that has already come off, so a stem waits if one of its cuts would take off another stem that's still to be cut. Of the stems that needn't wait, the earliest letter is next.
+- Every screen's numbers, the paper and *Show me a way* follow that order, and pots fill in it. The guide says "Finish each stem before you start the next." above its steps.
+- It changes no piece, verdict, total, warning, suggestion or target. On Practice, staff still cut in any order, and changing stems is no mistake.
+- It's saved, linked, undone and kept for a new plant like the other requirements. It's unticked on a first visit, and in older links and saved lessons.
+
 ### Practice
 
 - The target is the number of cuttings in your guide, or the number that *Suggest cuts* gives on the uncut plant, whichever is smaller. If your guide has none, it's the second. If that's 0, nothing can be cut.
-- A click, a tap or Enter picks a place, and *Cut* takes off all that's still attached above it. Cuts are numbered, and pots fill, in the order made.
+- A click, a tap or Enter picks a place, and *Cut* takes off all that's still attached above it. Cuts are numbered, and pots fill, in the order made. After *Cut*, that cut's outcome and mistakes are in view, even on a phone.
 - A cut can make three mistakes: its piece is waste, it's just above the soil, or the parent has too few leaves after it. There's also advice, which is no mistake, if one more cut would have made two cuttings of the piece. Your note on the same cut of the same plant is shown once that cut is made.
 - A finished attempt has passed just when it has at least the target's cuttings and no mistake.
 - *Try another plant* gives another of the same species and size, with a target of its own and none of your notes.
