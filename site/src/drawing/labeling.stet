@@ -74,7 +74,7 @@ pub fn Labeling.new(
     (node, tip, plot) = (tips[at], for_letters[at].anchor, plots[at])
     spot = plot.middle()
     needs_line = nodes.any(other => other.distance_to(spot) < tip.distance_to(spot))
-    Letter { node, name: specimen.joints[node].shoot_name(), tip, plot, needs_line }
+    Letter { node, name: specimen.shoot_name(node), tip, plot, needs_line }
   })
 
   marks = List.filled_by(steps.size, at => {

@@ -27,8 +27,7 @@ test "each stem that's still standing has its letter, at its last node" (
   gone = guide.steps[..made].flat_map(step => step.nodes)
   letters = Labeling(grown, after_cuts(grown, guide, made), guide.steps[made..], gone).letters
   for name in shoot_names.chars {
-    stem =
-      grown.plant.ids().filter(id => grown.joints[id].shoot_name() == name and not gone.has(id))
+    stem = grown.plant.ids().filter(id => grown.shoot_name(id) == name and not gone.has(id))
     lettered = letters.filter(letter => letter.name == name).map(letter => letter.node)
     expect lettered.size <= 1 and lettered.first() == stem.last()
   }

@@ -113,9 +113,10 @@ test "the jade's D and G are nearer to other stems, so lines join them to their 
   lines = tab.bounding_boxes(css(".letter-line"))
   nodes = tab.bounding_boxes(css(".node"))
   expect lines.size == 2
+  grown = grow(jade)
   for name in "DG".chars {
     letter = tab.bounding_box(css(".stage .stem-letter", text: "{name}"))
-    tip = grow(jade).joints.find_last_where(joint => joint.shoot_name() == name)
+    tip = grown.plant.ids().last_where(id => grown.shoot_name(id) == name)
       else panic("there's no stem {name}")
 
     // A line stops just short of its letter.

@@ -9,8 +9,8 @@ import ./specimen { Joint, Leaf, Specimen, shoot_names }
 // The turns that a stem or a leaf tries, in order, when it looks for room.
 const swerves = [0.0, 14.0, -14.0, 28.0, -28.0]
 
-// A place where the plant may grow next. One that would begin a shoot has no `shoot` yet.
-data Bud { below: NodeId?, at: Point, heading: F64, shoot: Size? = none, place: Int = 1 }
+// A place where the plant may grow next. One whose `place` is 1 would begin a shoot.
+data Bud { below: NodeId?, at: Point, heading: F64, place: Int = 1 }
 
 pub fn grow(stock: Stock) -> Specimen {
   var rng = random.new(stock.seed)
@@ -58,7 +58,7 @@ fn buds_in_soil(habit: Habit, count: Int, edit rng: Rng) -> Deque<Bud> {
 
 fn buds_on(joint: Joint, id: NodeId, habit: Habit, edit rng: Rng) -> List<Bud> {
   (at, heading) = (joint.stem.end, joint.stem.end_heading())
-  tip = Bud { below: id, at, heading, shoot: joint.shoot, place: joint.place + 1 }
+  tip = Bud { below: id, at, heading, place: joint.place + 1 }
   if joint.place == 1 or not rng.chance(habit.branching) { return [tip] }
 
   turn = if rng.chance(0.5) { 58.0 } else { -58.0 }
@@ -67,14 +67,14 @@ fn buds_on(joint: Joint, id: NodeId, habit: Habit, edit rng: Rng) -> List<Bud> {
 
 // Returns the new node, or none if the bud has no room to grow.
 fn open_bud(edit grown: Specimen, bud: Bud, habit: Habit, edit rng: Rng) -> NodeId? {
-  shoot = bud.shoot else grown.joints.count(joint => joint.place == 1)
-  if shoot >= shoot_names.size { return none }
+  begins_shoot = bud.place == 1
+  if begins_shoot and grown.plant.shoot_count >= shoot_names.size { return none }
 
   stem = try find_room(grown.joints, bud, habit, edit rng)
   height = bud.below.map(below => grown.plant.height(below)) else 0
   thickness = habit.thickness * (0.45 + 0.55 * (0.8).powi(height))
-  grown.joints.push(Joint { stem, thickness, leaves: [], shoot, place: bud.place })
-  grown.plant.sprout(bud.below, leaves_kept(habit, height, edit rng))
+  grown.joints.push(Joint { stem, thickness, leaves: [], place: bud.place })
+  grown.plant.sprout(bud.below, leaves_kept(habit, height, edit rng), begins_shoot)
 }
 
 fn find_room(joints: [Joint], bud: Bud, habit: Habit, edit rng: Rng) -> Curve? {

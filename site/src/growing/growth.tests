@@ -62,7 +62,7 @@ test "seeds grow the plants that they always have" {
 // that it grows from, and its leaves.
 fn spelled_out(stock: Stock) -> Text {
   grown = grow(stock)
-  names = grown.joints.map(joint => "{joint.shoot_name()}{joint.place}")
+  names = grown.plant.ids().map(id => "{grown.shoot_name(id)}{grown.joints[id].place}")
   words = grown.plant.ids().map(id => {
     node = grown.plant.nodes[id]
     "{names[id]}/{node.below.map(below => names[below]) else "soil"}/{node.leaves}"

@@ -6,21 +6,37 @@ pub type NodeId = Size
 // A node is bare, or has one leaf or a pair.
 pub type LeafCount = Int where 0 <= it <= 2
 
-// `below` is the node that this one grows from, or none if it grows from the soil.
-pub data Node { below: NodeId?, leaves: LeafCount }
+// A shoot is one lettered stem. They're numbered from 0 as they begin, and 0 is A.
+pub type Shoot = Size
 
-pub type Plant { pub readonly nodes: List<Node> }
+// `below` is the node that this one grows from, or none if it grows from the soil.
+pub data Node { below: NodeId?, leaves: LeafCount, shoot: Shoot }
+
+pub type Plant { pub readonly nodes: List<Node>, pub readonly shoot_count: Size = 0 }
   // A node only grows from an older one, so every stem leads down to the soil.
   claim every id in 0..@nodes.size {
     if @nodes[id].below is some(below) { below < id }
   }
+  // A side shoot has a later letter than the shoot that it leaves.
+  claim every id in 0..@nodes.size {
+    if @nodes[id].below is some(below) { @nodes[below].shoot <= @nodes[id].shoot }
+  }
+  claim every node in @nodes { node.shoot < @shoot_count }
 
 pub fn Plant.new() -> Plant { Plant { nodes: [] } }
 
-pub fn Plant.sprout(edit self, below: NodeId?, leaves: LeafCount) -> NodeId {
+// A node that grows from the soil always begins a shoot.
+pub fn Plant.sprout(
+  edit self,
+  below: NodeId?,
+  leaves: LeafCount,
+  begins_shoot: Bool = false,
+) -> NodeId {
   require if below is some(id) { id < @nodes.size }
 
-  @nodes.push(Node { below, leaves })
+  shoot = if below is some(id) and not begins_shoot { @nodes[id].shoot } else { @shoot_count }
+  if shoot == @shoot_count { @shoot_count += 1 }
+  @nodes.push(Node { below, leaves, shoot })
   @nodes.size - 1
 }
 

@@ -17,3 +17,9 @@ test "a node carries itself and all that grows from it" {
   expect plant.ids().filter(id => plant.carries(2, id)) == [2, 3, 4]
   expect plant.ids().filter(id => plant.carries(8, id)) == [8]
 }
+
+test "a side shoot, and each stem from the soil, gets the next letter" {
+  plant = forked_plant()
+  expect plant.nodes.map(node => node.shoot) == [0, 0, 0, 0, 0, 1, 1, 1, 2]
+  expect plant.shoot_count == 3
+}

@@ -1,7 +1,8 @@
 // Plants for the rules' tests to cut up.
 import ./plant { LeafCount, Plant }
 
-// This has 9 nodes and 11 leaves. Each node's leaves are in brackets.
+// This has 9 nodes and 11 leaves. Each node's leaves are in brackets. Stem A goes from 0 up to 4,
+// B is its side shoot from 5 to 7, and C is node 8.
 //
 //     4[2]   7[1]
 //     3[1]   6[2]
@@ -17,7 +18,7 @@ pub fn forked_plant() -> Plant {
   _ = plant.sprout(1, 2)
   _ = plant.sprout(2, 1)
   _ = plant.sprout(3, 2)
-  _ = plant.sprout(1, 0)
+  _ = plant.sprout(1, 0, begins_shoot: true)
   _ = plant.sprout(5, 2)
   _ = plant.sprout(6, 1)
   _ = plant.sprout(none, 2)
@@ -30,8 +31,13 @@ pub type SmallId = Size where it <= 15
 pub type Reach = Int where 1 <= it <= 4
 
 // Each node grows from the one that's `reach` places before it, or from the soil if there's none.
+// The first to grow from a node goes on with its shoot, and any other begins a side shoot.
 pub fn plant_from(sprouts: [(Reach, LeafCount)]) -> Plant {
   var plant = Plant()
-  for id, (reach, leaves) in sprouts { _ = plant.sprout(Size.of(id - reach), leaves) }
+  for id, (reach, leaves) in sprouts {
+    below = Size.of(id - reach)
+    _ = plant.sprout(below, leaves, begins_shoot: plant.nodes.any(node => node.below == below))
+  }
+
   plant
 }
