@@ -12,6 +12,9 @@ type AnyNode = Size where it < 50
 // The claims would let a label go anywhere that's free. This is about two nodes' length of stem.
 const nearby = 160.0
 
+// Labels are placed in the order of the cuts.
+fn either_order() -> Requirements { Requirements { is_stem_by_stem: each(false, true) } }
+
 test "no plant has more labels than there's room for" {
   expect Age.all.all(age => age.nodes + shoot_names.size <= max_labels)
 }
@@ -22,7 +25,7 @@ test "each stem that's still standing has its letter, at its last node" (
   position: AnyNode,
 ) {
   grown = grow(stock)
-  guide = Guide(grown.plant, cuts.map(cut => Size(cut)), Requirements {})
+  guide = Guide(grown.plant, cuts.map(cut => Size(cut)), either_order())
   made = min(position, guide.steps.size)
   gone = guide.steps[..made].flat_map(step => step.nodes)
   letters = Labeling(grown, after_cuts(grown, guide, made), guide.steps[made..], gone).letters
@@ -39,7 +42,7 @@ test "no label is drawn over a node or a cut, in any picture" (
   position: AnyNode,
 ) {
   grown = grow(stock)
-  guide = Guide(grown.plant, grown.plant.ids().filter(id => is_cut[id]), Requirements {})
+  guide = Guide(grown.plant, grown.plant.ids().filter(id => is_cut[id]), either_order())
   rehearsed = min(position, guide.steps.size)
   for (layout, made) in [
     (pulled_apart(grown, guide), 0),
@@ -59,7 +62,7 @@ test "no label is drawn over a node or a cut, in any picture" (
 
 fn expect_labels_nearby(stock: Stock) {
   grown = grow(stock)
-  guide = Guide(grown.plant, grown.plant.ids(), Requirements {})
+  guide = Guide(grown.plant, grown.plant.ids(), either_order())
   layout = pulled_apart(grown, guide)
   labeling = Labeling(grown, layout, guide.steps)
   for letter in labeling.letters {
@@ -91,7 +94,7 @@ test "on a crowded bench, the next cut's number is still near it" (
   position: AnyNode,
 ) {
   grown = grow(stock)
-  guide = Guide(grown.plant, grown.plant.ids(), Requirements {})
+  guide = Guide(grown.plant, grown.plant.ids(), either_order())
   made = position % guide.steps.size
   gone = guide.steps[..made].flat_map(step => step.nodes)
   next = Labeling(grown, after_cuts(grown, guide, made), guide.steps[made..], gone).marks[0]

@@ -1,5 +1,6 @@
 // What a plant comes apart into. A cut is known by the node just above it.
 import ./plant { NodeId, Plant, leaves_among }
+import ./stem_order { stem_by_stem }
 
 pub data Piece { cut: NodeId, nodes: List<NodeId> }
 
@@ -41,6 +42,11 @@ fn tips_first(plant: Plant, cuts: [NodeId]) -> List<NodeId> {
   order
 }
 
+fn cutting_order(plant: Plant, cuts: [NodeId], is_stem_by_stem: Bool) -> List<NodeId> {
+  order = tips_first(plant, cuts)
+  if is_stem_by_stem { stem_by_stem(plant, order) } else { order }
+}
+
 // The first cut on the way from a node down to the soil.
 pub spec fn cut_below(plant: Plant, cuts: [NodeId], id: NodeId) -> NodeId? {
   require id < plant.nodes.size
@@ -67,7 +73,7 @@ fn snip(plant: Plant, attached: [NodeId], cut: NodeId) -> (List<NodeId>, List<No
 }
 
 // This works as the scissors do: each cut takes whatever is still attached above it.
-pub fn divide(plant: Plant, cuts: [NodeId]) -> Division {
+pub fn divide(plant: Plant, cuts: [NodeId], is_stem_by_stem: Bool = false) -> Division {
   // Every node is in exactly one place.
   claim every id in 0..plant.nodes.size {
     result.parent.count(it => it == id)
@@ -100,23 +106,25 @@ pub fn divide(plant: Plant, cuts: [NodeId]) -> Division {
 
   claim is_ascending(result.parent) and every piece in result.pieces { is_ascending(piece.nodes) }
 
-  // The cuts go from the tips inward, and nobody is asked to cut a stem that has already come off.
+  // In either order, nobody is asked to cut a stem that has already come off.
   claim every later in 0..result.pieces.size {
     every earlier in 0..later {
-      plant.height(result.pieces[earlier].cut) >= plant.height(result.pieces[later].cut)
-        and not plant.carries(result.pieces[earlier].cut, result.pieces[later].cut)
+      not plant.carries(result.pieces[earlier].cut, result.pieces[later].cut)
     }
   }
 
-  // No tie is left open.
+  // The highest cut is first, and no tie is left open. Stem by stem, that holds along each stem.
   claim every later in 0..result.pieces.size {
     every earlier in 0..later {
-      comes_before(plant, result.pieces[earlier].cut, result.pieces[later].cut)
+      (cut, other) = (result.pieces[earlier].cut, result.pieces[later].cut)
+      if not is_stem_by_stem or plant.nodes[cut].shoot == plant.nodes[other].shoot {
+        plant.height(cut) >= plant.height(other) and comes_before(plant, cut, other)
+      }
     }
   }
 
   var pieces = List<Piece>(), attached = plant.ids()
-  order = tips_first(plant, cuts)
+  order = cutting_order(plant, cuts, is_stem_by_stem)
   for done, cut in order {
     invariant pieces.map(piece => piece.cut) == order[..done]
     invariant every id in attached { id < plant.nodes.size }

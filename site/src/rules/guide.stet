@@ -29,14 +29,15 @@ fn tally_of(plant: Plant, nodes: [NodeId]) -> Tally {
 
 pub fn Guide.new(plant: Plant, cuts: [NodeId], wanted: Requirements) -> Guide {
   // The steps are the division's pieces, in its order, and are numbered from 1.
-  claim result.steps.size == divide(plant, cuts).pieces.size
+  spec divided = divide(plant, cuts, wanted.is_stem_by_stem)
+  claim result.steps.size == divided.pieces.size
   claim every at in 0..result.steps.size {
     result.steps[at].number == at + 1
-      and result.steps[at].cut == divide(plant, cuts).pieces[at].cut
-      and result.steps[at].nodes == divide(plant, cuts).pieces[at].nodes
+      and result.steps[at].cut == divided.pieces[at].cut
+      and result.steps[at].nodes == divided.pieces[at].nodes
   }
 
-  claim result.parent_nodes == divide(plant, cuts).parent
+  claim result.parent_nodes == divided.parent
 
   // The figures are those of the nodes that each part really has.
   claim every step in result.steps {
@@ -96,7 +97,7 @@ pub fn Guide.new(plant: Plant, cuts: [NodeId], wanted: Requirements) -> Guide {
   claim result.is_parent_short == (result.parent.leaves < wanted.parent_leaves)
   claim result.is_parent_gone == result.parent_nodes.is_empty()
 
-  division = divide(plant, cuts)
+  division = divide(plant, cuts, wanted.is_stem_by_stem)
   var steps = List<Step>(), cuttings: Size = 0
   for at, piece in division.pieces {
     invariant every number in 1..=division.pieces.size {
@@ -137,7 +138,7 @@ spec fn is_all_cut_at_soil(plant: Plant, cuts: [NodeId]) -> Bool {
 pub proof fn warns_when_no_stem_is_left(plant: Plant, cuts: [NodeId], wanted: Requirements) {
   claim Guide(plant, cuts, wanted).is_parent_gone == is_all_cut_at_soil(plant, cuts)
 
-  parent = divide(plant, cuts).parent
+  parent = divide(plant, cuts, wanted.is_stem_by_stem).parent
   if is_all_cut_at_soil(plant, cuts) {
     if parent.first() is some(id) { all_comes_off(plant, cuts, id) }
   }

@@ -1,4 +1,4 @@
-// What the owner asks of a cutting, of the parent and of a pot.
+// What the owner asks of a cutting, of the parent, of a pot and of the order of the cuts.
 import json { Json }
 
 // New growth only comes from a node, so she can't ask for fewer than one.
@@ -12,6 +12,7 @@ pub data Requirements {
   min_leaves: CuttingLeaves = 2,
   parent_leaves: ParentLeaves = 12,
   per_pot: PerPot = 3,
+  is_stem_by_stem: Bool = false,
 }
 
 pub Requirements is Json

@@ -29,3 +29,10 @@ test "the demonstration would pass on any plant that's grown, and earns no advic
   expect shown.has_passed() and shown.guide().cuttings == target
   expect not shown.outcomes.any(outcome => outcome.could_be_two)
 }
+
+test "stem by stem, the demonstration takes the first of the same cuts in that order" {
+  wanted = Requirements { min_nodes: 1, parent_leaves: 0 }
+  expect demonstration(forked_plant(), wanted, 2, 2).cuts() == [4, 6]
+  ticked = Requirements { ..wanted, is_stem_by_stem: true }
+  expect demonstration(forked_plant(), ticked, 2, 2).cuts() == [4, 2]
+}
