@@ -95,6 +95,8 @@ pub fn set_note(node: NodeId, note: Str) {
 
 pub fn set_wanted(chosen: Requirements) { change(it => it.wanted = chosen, part_of: :sliding) }
 
+pub fn set_stem_by_stem(is_ticked: Bool) { change(it => it.wanted.is_stem_by_stem = is_ticked) }
+
 pub fn clear_cuts() { wipe_or_ask(:clear) }
 
 pub fn replant(chosen: Stock) { wipe_or_ask(:replant(chosen)) }

@@ -19,11 +19,12 @@
 .panel-body .parent-warning { position: sticky; top: 0; z-index: 1 }
 
 .requirements { display: grid; grid-template-columns: 1fr 1fr; align-items: end; gap: 0.5rem 1.1rem }
-.requirements h2 { grid-column: 1 / -1 }
+.requirements h2, .stem-by-stem { grid-column: 1 / -1 }
 .requirements label { gap: 0; font-size: 0.82rem; font-weight: 400 }
 .requirements span { display: flex; align-items: baseline; justify-content: space-between; gap: 0.25rem }
 .requirements b { font-size: 1rem }
-.requirements input { width: 100% }
+.requirements [type="range"] { width: 100% }
+.requirements .stem-by-stem { justify-self: start; gap: 0.5rem; min-height: 1.75rem }
 
 .cuts header { display: flex; align-items: center; gap: 0.25rem; margin-bottom: 0.5rem }
 .cuts h2 { margin-right: auto }

@@ -73,6 +73,9 @@ view Instructions() {
     "with clean, sharp scissors. Nodes are the pale dots, and are counted from the base of each lettered stem. "
     "A cutting has a solid line around it, and waste has a dashed one."
   </p>
+  if session.wanted.is_stem_by_stem {
+    <p class="method"><strong>"Finish each stem before you start the next."</strong></p>
+  }
   <ol class="steps">
     for step in session.guide.steps {
       <li class="step">

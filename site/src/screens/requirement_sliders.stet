@@ -1,4 +1,4 @@
-// The owner's requirements. They're sliders so that none can be left blank or half typed.
+// The owner's requirements. The numbers are sliders so that none can be left blank or half typed.
 import ../rules/requirements { Requirements }
 import ../session
 
@@ -35,6 +35,10 @@ pub view RequirementSliders() {
       most={6}
       on.slide={session.set_wanted(Requirements { ..@wanted, per_pot: value })}
     />
+    <label class="stem-by-stem">
+      <input type="checkbox" checked={@wanted.is_stem_by_stem} on.change={session.set_stem_by_stem(checked)}/>
+      "One stem at a time"
+    </label>
   </section>
 }
 

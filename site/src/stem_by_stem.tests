@@ -1,0 +1,230 @@
+// What the box "One stem at a time" does on each screen.
+import test_tabs { BrowserTab, css, open_tab }
+import ./practicing { figures, grade, heading, make_cuts, place, said }
+
+with test_tabs
+
+const box = "One stem at a time"
+const sentence = "Finish each stem before you start the next."
+
+// These are the example's cuts, as they're numbered without the box and with it.
+const usual: List<Text> = [
+  place("B", 5), place("C", 4), place("F", 1), place("G", 1), place("D", 2),
+]
+
+const by_stem: List<Text> = [
+  place("B", 5), place("C", 4), place("D", 2), place("F", 1), place("G", 1),
+]
+
+fn open_ticked() -> BrowserTab {
+  tab = open_tab("/")
+  tab.click(box)
+  tab
+}
+
+fn order(tab: BrowserTab) -> List<Text> { tab.texts(css(".step h3")) }
+
+fn outcomes(tab: BrowserTab) -> List<Text> { tab.texts(css(".outcome")) }
+
+fn has_sentence(tab: BrowserTab) -> Bool {
+  tab.click("Cutting guide")
+  is_there = tab.is_visible(sentence)
+  tab.click("Mark the cuts")
+  is_there
+}
+
+test "ticking it renumbers the cuts and refills the pots, and Undo takes that back" {
+  tab = open_tab("/")
+  expect not tab.is_checked(box) and order(tab) == usual and not has_sentence(tab)
+
+  tab.click(box)
+  expect order(tab) == by_stem and has_sentence(tab)
+  expect outcomes(tab) == [
+    "2 nodes, 2 leaves. Could root. Pot 1.",
+    "2 nodes, 2 leaves. Could root. Pot 1.",
+    "1 node, 1 leaf. Waste: needs 2 nodes.",
+    "2 nodes, 2 leaves. Could root. Pot 1.",
+    "3 nodes, 3 leaves. Could root. Pot 2.",
+  ]
+  expect tab.value("Note on cut 3") == "The usual mistake: a pretty leaf, but only one node."
+  expect tab.value("Note on cut 5").starts_with("This vine is getting leggy.")
+  expect tab.texts(css(".cut-mark.fate-waste")) == ["3"]
+  expect figures(tab) == ["4", "2", "1", "20 of 30"]
+
+  tab.click("Undo")
+  expect not tab.is_checked(box) and order(tab) == usual and not has_sentence(tab)
+  expect tab.texts(css(".cut-mark.fate-waste")) == ["5"]
+}
+
+test "the first screen, the rehearsal, the guide and the paper all finish each stem" {
+  set_time_limit(120s)
+  tab = open_tab("/")
+  for name in [place("B", 4), place("C", 5)] { tab.press_in(name, "enter") }
+  expect order(tab) == [place("B", 5), place("C", 5), place("B", 4), place("C", 4)] + usual[2..]
+
+  tab.click(box)
+  names = [place("B", 5), place("B", 4), place("C", 5), place("C", 4)] + by_stem[2..]
+  pieces: List<Text> = [
+    "2 nodes, 2 leaves. Could root. Pot 1.",
+    "2 nodes, 2 leaves. Could root. Pot 1.",
+    "1 node, 1 leaf. Waste: needs 2 nodes.",
+    "1 node, 1 leaf. Waste: needs 2 nodes.",
+    "1 node, 1 leaf. Waste: needs 2 nodes.",
+    "2 nodes, 2 leaves. Could root. Pot 1.",
+    "3 nodes, 3 leaves. Could root. Pot 2.",
+  ]
+  expect order(tab) == names and outcomes(tab) == pieces
+
+  tab.click("Rehearse")
+  for at, name in names {
+    expect order(tab) == [name] and outcomes(tab) == [pieces[at]]
+    tab.click("Make cut {at + 1}")
+  }
+
+  tab.click("Cutting guide")
+  for is_printing in [false, true] {
+    tab.set_printing(is_printing)
+    expect order(tab) == names and outcomes(tab) == pieces
+    expect tab.texts(css(".cut-mark.fate-waste")) == ["3", "4", "5"]
+    expect tab.bounding_box(css("p", text: sentence)).y
+      < tab.bounding_box(css(".printout .steps")).y
+  }
+}
+
+test "stem A is first, though its cut is the lowest" {
+  tab = open_ticked()
+  tab.press_in("Stem A, just above the soil", "enter")
+  expect order(tab) == ["Stem A, just above the soil"] + by_stem
+  expect outcomes(tab)[0] == "4 nodes, 4 leaves. Could root. Pot 1."
+  expect outcomes(tab).map(outcome => outcome.cut_text("Pot ").1 else "waste")
+    == ["1.", "1.", "1.", "waste", "2.", "2."]
+}
+
+test "the cut where H leaves D is one of H's" {
+  tab = open_ticked()
+  tab.press_in("Stem H, where it leaves stem D", "enter")
+  expect order(tab) == by_stem + ["Stem H, where it leaves stem D"]
+  expect tab.texts(css(".step-number")).last() == "6"
+}
+
+test "a stem waits for a side shoot that its cut would take off" {
+  tab = open_ticked()
+  tab.press_in(place("B", 1), "enter")
+  expect order(tab)
+    == [place("C", 4), place("D", 2), place("F", 1), place("B", 5), place("B", 1), place("G", 1)]
+}
+
+test "Suggest cuts picks the same cuts either way" {
+  (ticked, unticked) = (open_ticked(), open_tab("/", browser: "other"))
+  for tab in [ticked, unticked] { tab.click("Suggest cuts") }
+  expect order(ticked).size > 5 and order(ticked) != order(unticked)
+  expect order(ticked).sorted() == order(unticked).sorted()
+}
+
+test "each tick is one step to undo, apart from a slider's, and by the keyboard too" {
+  tab = open_ticked()
+  tab.type("Cuttings to a pot", "5")
+  for _ in 0..2 { tab.click(box) }
+  for expected in [(false, "5"), (true, "5"), (true, "3"), (false, "3")] {
+    tab.press_in(box, "ctrl+z")
+    expect (tab.is_checked(box), tab.value("Cuttings to a pot")) == expected
+  }
+
+  tab.click("Redo")
+  expect tab.is_checked(box)
+}
+
+test "it stays ticked after a reload, and for a new plant" {
+  tab = open_ticked()
+  tab.reload()
+  expect tab.is_checked(box) and order(tab) == by_stem
+  tab.click("Grow another")
+  tab.click("Drop my notes")
+  expect tab.is_checked(box) and order(tab) == []
+}
+
+test "it's ticked in another browser that opens either link" {
+  owner = open_ticked()
+  owner.click("Cutting guide")
+  owner.click(each("Copy link", "Copy practice link"))
+  link = owner.copied()?.cut('#').1 else panic("no link was copied")
+  staff = open_tab("/#{link}", browser: "staff")
+  staff.click("Mark the cuts")
+  expect staff.is_checked(box) and order(staff) == by_stem
+}
+
+// This was copied from the example before there was a box, so don't make it afresh.
+const old_link = "/#lesson="
+  + "eyJzdG9jayI6eyJzcGVjaWVzIjoicG90aG9zIiwiYWdlIjoibWF0dXJlIiwic2VlZCI6MTJ9LCJ3YW50ZWQiOnsi"
+  + "bWluX25vZGVzIjoyLCJtaW5fbGVhdmVzIjoyLCJwYXJlbnRfbGVhdmVzIjoxMiwicGVyX3BvdCI6M30sImN1dHMi"
+  + "Olt7Im5vZGUiOjI2LCJub3RlIjoiWW91bmcgdGlwcyByb290IGZhc3Rlc3QuIExlYXZlIGEgZmluZ2VyJ3Mgd2lk"
+  + "dGggb2Ygc3RlbSBiZWxvdyB0aGUgbm9kZS4ifSx7Im5vZGUiOjIzLCJub3RlIjoiIn0seyJub2RlIjoyMCwibm90"
+  + "ZSI6IlRoaXMgdmluZSBpcyBnZXR0aW5nIGxlZ2d5LiBDdXR0aW5nIGl0IGJhY2sgbWFrZXMgdGhlIHBhcmVudCBi"
+  + "dXNoaWVyLiJ9LHsibm9kZSI6MTcsIm5vdGUiOiIifSx7Im5vZGUiOjE0LCJub3RlIjoiVGhlIHVzdWFsIG1pc3Rh"
+  + "a2U6IGEgcHJldHR5IGxlYWYsIGJ1dCBvbmx5IG9uZSBub2RlLiJ9XX0"
+
+test "an older link opens unticked, with its old numbers, even over a lesson that's ticked" {
+  is_asked = each(false, true)
+  if is_asked { _ = open_ticked() }
+  tab = open_tab(old_link)
+  if is_asked { tab.click("Open it") }
+  expect not tab.is_checked(box) and order(tab) == usual
+}
+
+test "an older saved lesson opens unticked" {
+  tab = open_tab("/")
+  tab.store(
+    each(:unsent, :local),
+    "lesson",
+    `{"stock":{"species":"pothos","age":"mature","seed":12},"wanted":{"per_pot":5},"cuts":[{"node":14},{"node":17}]}`,
+  )
+  tab.reload()
+  expect not tab.is_checked(box) and order(tab) == [place("F", 1), place("D", 2)]
+}
+
+test "a rehearsal starts over if another tab's tick changes the order, so that no cut is skipped" {
+  (staff, owner) = (open_tab("/"), open_tab("/"))
+  is_reordered = each(true, false)
+  if not is_reordered { owner.click("Remove cut 5") }
+  staff.click("Rehearse")
+  for number in 1..=3 { staff.click("Make cut {number}") }
+  owner.click(box)
+  expect staff.is_visible(if is_reordered { "Cut 1 of 5" } else { "Cut 4 of 4" })
+}
+
+fn practice_sparing_18(is_ticked: Bool) -> BrowserTab {
+  tab = if is_ticked { open_ticked() } else { open_tab("/") }
+  tab.type("Leaves the parent needs", "18")
+  tab.click("Practice")
+  tab
+}
+
+test "Practice has the same target, and Show me a way follows the order" {
+  (is_ticked, last) = each((false, place("J", 1)), (true, place("F", 1)))
+  tab = practice_sparing_18(is_ticked)
+  expect heading(tab) == "Take 4 cuttings"
+  for button in ["Finish", "Show me a way"] { tab.click(button) }
+  for number in 1..=4 { tab.click("Make cut {number}") }
+  expect order(tab).reversed() == [place("B", 5), place("B", 4), place("C", 4), last]
+  expect tab.is_visible("That meets the target, with no mistake.")
+}
+
+test "staff still cut in any order, and changing stems is no mistake" {
+  tab = practice_sparing_18(true)
+  names = [place("F", 1), place("B", 5), place("C", 4), place("B", 4)]
+  make_cuts(tab, names)
+  tab.click("Finish")
+  expect order(tab).reversed() == names and tab.texts(css(".step-number")) == ["4", "3", "2", "1"]
+  expect grade(tab) == "Passed"
+}
+
+test "ticking or unticking it starts an attempt over" {
+  (staff, owner) = (open_tab("/"), open_tab("/"))
+  staff.click("Practice")
+  for _ in 0..2 {
+    make_cuts(staff, [place("F", 1)])
+    expect said(staff).size == 1
+    owner.click(box)
+    expect said(staff) == []
+  }
+}
