@@ -103,9 +103,14 @@ view Scissors() {
     practice.cut()
 
     // The button is now disabled, so a keyboard goes on from the stump.
-    if event.click_count > 0 { return }
-    stump = nearest_place(practice.attempt.plant, practice.attempt.places(), place)
-    Window.focus(if stump is some(id) { "stem-{id}" } else { "finish" })
+    if event.click_count == 0 {
+      stump = nearest_place(practice.attempt.plant, practice.attempt.places(), place)
+      Window.focus(if stump is some(id) { "stem-{id}" } else { "finish" })
+    }
+
+    // On a phone, what's said of the cut is below the screen. This is last, since the focus scrolls
+    // too.
+    Window.scroll_into_view("said-{place}")
   }
 
   <div class="caption controls">
@@ -188,7 +193,7 @@ view Outcomes(attempt: Attempt) {
     if attempt.outcomes.is_empty() { <p class="empty">"No cuts have been made."</p> }
     <ol class="steps" reversed aria-live="polite">
       for outcome in attempt.outcomes.reversed() key outcome.step.cut {
-        <li class="step">
+        <li id="said-{outcome.step.cut}" class="step">
           <StepHeading step={outcome.step} specimen={practice.specimen} wanted={attempt.wanted}/>
           <Remarks outcome={outcome}/>
           <Note text={practice.note_on(outcome.step.cut)}/>

@@ -1,6 +1,6 @@
 import test_tabs { BrowserTab, css, open_tab, role, wait }
 import ../growing/species { Stock }
-import ../lesson { Lesson }
+import ../lesson { Cut, Lesson }
 import ../opening { open_lesson }
 import ../practicing { figures, grade, heading, make_cuts, place, said, standing_nodes, young_jade }
 import ../rules/requirements { Requirements }
@@ -285,4 +285,56 @@ test "the zoom outlasts a cut, but the demonstration and another plant are shown
   expect tab.bounding_box(picture).width > whole.width
   tab.click(each("Show me a way", "Try another plant"))
   expect tab.bounding_box(picture).width == whole.width
+}
+
+// Whether the window shows the whole of the latest cut's outcome and of each of its mistakes.
+fn is_latest_in_view(tab: BrowserTab, height: Int, mistakes: Int) -> Bool {
+  boxes = tab.bounding_boxes(css(".practice .step:first-child :is(.outcome, .mistake)"))
+  boxes.size == 1 + mistakes and boxes.all(box => 0.0 <= box.y <= F64(height) - box.height)
+}
+
+test "on a phone, what's said of a cut is in view, and so are the plant and the next Cut" {
+  set_time_limit(120s)
+  tab = open_practice()
+  tab.resize(390, 664)
+  tab.tap(place("D", 2))
+  tab.tap("Cut")
+  expect tab.texts(css(".outcome, .mistake"))
+    == ["1 node, 1 leaf. Waste: needs 2 nodes.", "This piece is waste."]
+  expect is_latest_in_view(tab, 664, mistakes: 1)
+  expect tab.bounding_boxes(css(".stem-button, .nursery-pot, .controls")).all(box => box.y >= 0.0)
+
+  tab.tap(place("G", 1))
+  tab.tap("Cut")
+  expect said(tab).size == 2 and is_latest_in_view(tab, 664, mistakes: 0)
+}
+
+test "three mistakes are in view, past a warning and a long note, by pointer or by keyboard" {
+  set_time_limit(120s)
+  tab = open_lesson(Lesson {
+    stock: Stock { species: :pothos, age: :mature, seed: 12 },
+    wanted: Requirements { min_nodes: 5, parent_leaves: 24 },
+    cuts: [Cut { node: 0, note: "A long note.\n".repeat(60) }],
+  })
+
+  (width, height) = each((390, 664), (664, 320))
+  tab.resize(width, height)
+  tab.click("Practice")
+  make_cuts(tab, [place("G", 1)])
+  tab.press_in(at_soil, "enter")
+  if each(true, false) { tab.tap("Cut") } else { tab.press_in("Cut", "enter") }
+  expect tab.is_visible(role(:alert)) and is_latest_in_view(tab, height, mistakes: 3)
+}
+
+test "on a wide window, a cut moves nothing but a list that was scrolled away from its top" {
+  set_time_limit(120s)
+  tab = open_practice()
+  tab.resize(1280, 640)
+  stage = tab.bounding_box(css(".stage"))
+  make_cuts(tab, [6, 5, 4, 3, 2, 1].map(node => place("B", node)))
+  tab.scroll_by(css(".panel-body"), 0.0, 200.0)
+  make_cuts(tab, [place("D", 2)])
+  expect tab.bounding_box(css(".practice .step:first-child h3")).y
+    >= tab.bounding_box(css(".panel-body")).y
+  expect is_latest_in_view(tab, 640, mistakes: 1) and tab.bounding_box(css(".stage")) == stage
 }
