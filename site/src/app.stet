@@ -63,9 +63,12 @@ view Page() {
     <main class.veiled={sharing.arriving == :practice}>
       <tabs.Panel id="screens">
         if @screen == :marking { <Marking/> }
-        // The key starts the rehearsal over when its cuts or their order change, so that none is skipped.
+        // The key starts the rehearsal over when its cuts or their order change, so that none is
+        // skipped.
         if @screen == :rehearsal {
-          <Rehearsal key={(session.stock, session.cuts, session.guide.steps.map(step => step.cut))}/>
+          <Rehearsal
+            key={(session.stock, session.cuts, session.guide.steps.map(step => step.cut))}
+          />
         }
         if @screen == :practice { <Practice/> }
         // The guide is always drawn, so that the browser's own Print gives it from any screen.

@@ -36,7 +36,11 @@ pub view RequirementSliders() {
       on.slide={session.set_wanted(Requirements { ..@wanted, per_pot: value })}
     />
     <label class="stem-by-stem">
-      <input type="checkbox" checked={@wanted.is_stem_by_stem} on.change={session.set_stem_by_stem(checked)}/>
+      <input
+        type="checkbox"
+        checked={@wanted.is_stem_by_stem}
+        on.change={session.set_stem_by_stem(checked)}
+      />
       "One stem at a time"
     </label>
   </section>
