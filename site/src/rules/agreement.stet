@@ -1,4 +1,5 @@
-// The proof that Practice and the first screen can't disagree about the same cuts.
+// The proofs that the same cuts give the same pieces, on Practice and in either of the guide's
+// orders.
 import ./attempt { Attempt }
 import ./guide { Guide, Step }
 import ./later_cuts {
@@ -29,6 +30,26 @@ pub proof fn agrees_with_first_screen(attempt: Attempt, marked: [NodeId]) {
   true_steps_are_the_guides(plant, cuts, wanted, own.steps)
   true_steps_are_the_guides(plant, marked, wanted, own.steps)
   same_cuts_same_parent(plant, cuts, marked, wanted)
+}
+
+// Ticking One stem at a time, or unticking it, changes only the cuts' numbers and which pot is
+// whose.
+pub proof fn agrees_in_either_order(plant: Plant, cuts: [NodeId], wanted: Requirements) {
+  spec flipped = Requirements { ..wanted, is_stem_by_stem: not wanted.is_stem_by_stem }
+  spec before = Guide(plant, cuts, wanted)
+  spec after = Guide(plant, cuts, flipped)
+  claim before.steps.size == after.steps.size
+  claim every step in before.steps {
+    any same in after.steps { same == Step { ..step, number: same.number, pot: same.pot } }
+  }
+
+  // These are the parent, the totals and the warnings.
+  claim after == Guide { ..before, steps: after.steps }
+
+  guide_has_the_parts(plant, cuts, wanted)
+  guide_has_the_parts(plant, cuts, flipped)
+  true_steps_are_the_guides(plant, cuts, flipped, before.steps)
+  part_is_unique(plant, cuts, none, before.parent_nodes, after.parent_nodes)
 }
 
 proof fn true_steps_are_the_guides(

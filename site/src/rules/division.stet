@@ -1,6 +1,6 @@
 // What a plant comes apart into. A cut is known by the node just above it.
 import ./plant { NodeId, Plant, leaves_among }
-import ./stem_order { stem_by_stem }
+import ./stem_order { never_comes_back, shoot_of, stem_by_stem, takes_earliest_letter }
 
 pub data Piece { cut: NodeId, nodes: List<NodeId> }
 
@@ -43,6 +43,23 @@ fn tips_first(plant: Plant, cuts: [NodeId]) -> List<NodeId> {
 }
 
 fn cutting_order(plant: Plant, cuts: [NodeId], is_stem_by_stem: Bool) -> List<NodeId> {
+  claim every id in result { id < plant.nodes.size and cuts.has(id) }
+  claim every id in 0..plant.nodes.size {
+    result.count(it => it == id) == if cuts.has(id) { 1 } else { 0 }
+  }
+
+  claim every later in 0..result.size {
+    every earlier in 0..later { not plant.carries(result[earlier], result[later]) }
+  }
+
+  claim every later in 0..result.size {
+    every earlier in 0..later {
+      if not is_stem_by_stem or shoot_of(plant, result[earlier]) == shoot_of(plant, result[later]) {
+        comes_before(plant, result[earlier], result[later])
+      }
+    }
+  }
+
   order = tips_first(plant, cuts)
   if is_stem_by_stem { stem_by_stem(plant, order) } else { order }
 }
@@ -106,6 +123,8 @@ pub fn divide(plant: Plant, cuts: [NodeId], is_stem_by_stem: Bool = false) -> Di
 
   claim is_ascending(result.parent) and every piece in result.pieces { is_ascending(piece.nodes) }
 
+  claim result.pieces.map(piece => piece.cut) == cutting_order(plant, cuts, is_stem_by_stem)
+
   // In either order, nobody is asked to cut a stem that has already come off.
   claim every later in 0..result.pieces.size {
     every earlier in 0..later {
@@ -117,10 +136,15 @@ pub fn divide(plant: Plant, cuts: [NodeId], is_stem_by_stem: Bool = false) -> Di
   claim every later in 0..result.pieces.size {
     every earlier in 0..later {
       (cut, other) = (result.pieces[earlier].cut, result.pieces[later].cut)
-      if not is_stem_by_stem or plant.nodes[cut].shoot == plant.nodes[other].shoot {
+      if not is_stem_by_stem or shoot_of(plant, cut) == shoot_of(plant, other) {
         plant.height(cut) >= plant.height(other) and comes_before(plant, cut, other)
       }
     }
+  }
+
+  claim if is_stem_by_stem {
+    order = result.pieces.map(piece => piece.cut)
+    never_comes_back(plant, order) and takes_earliest_letter(plant, order)
   }
 
   var pieces = List<Piece>(), attached = plant.ids()
@@ -154,7 +178,7 @@ pub fn divide(plant: Plant, cuts: [NodeId], is_stem_by_stem: Bool = false) -> Di
     prove every id in attached {
       plant.carries(cut, id) == (cut_below(plant, cuts, id) == cut)
     } by {
-      nearest_cut_is_highest(plant, cuts, cut, id)
+      nearest_cut_is_carried(plant, cuts, cut, id)
       if cut_below(plant, cuts, id) is some(nearest) { prove order.has(nearest) }
     }
 
@@ -168,33 +192,42 @@ pub fn divide(plant: Plant, cuts: [NodeId], is_stem_by_stem: Bool = false) -> Di
 
 // A printed guide and its link have the same numbers, since the order in which the cuts were
 // marked makes no difference.
-pub proof fn same_cuts_same_order(plant: Plant, cuts: [NodeId], others: [NodeId]) {
+pub proof fn same_cuts_same_order(
+  plant: Plant,
+  cuts: [NodeId],
+  others: [NodeId],
+  is_stem_by_stem: Bool,
+) {
   require every id in 0..plant.nodes.size { cuts.has(id) == others.has(id) }
-  claim divide(plant, cuts).pieces.map(piece => piece.cut)
-    == divide(plant, others).pieces.map(piece => piece.cut)
+  claim divide(plant, cuts, is_stem_by_stem).pieces.map(piece => piece.cut)
+    == divide(plant, others, is_stem_by_stem).pieces.map(piece => piece.cut)
 
-  first = divide(plant, cuts).pieces.map(piece => piece.cut)
-  second = divide(plant, others).pieces.map(piece => piece.cut)
+  (first, second) = (tips_first(plant, cuts), tips_first(plant, others))
 
   // Both lists are sorted with no ties, so it's enough that each has all of the other's cuts.
-  prove every cut in first { second.has(cut) } by {
-    prove divide(plant, others).pieces.count(piece => piece.cut == cut) == 1
-  }
+  prove every cut in first { second.has(cut) } by { prove second.count(it => it == cut) == 1 }
 
   // The same goes the other way round.
-  prove every cut in second { first.has(cut) } by {
-    prove divide(plant, cuts).pieces.count(piece => piece.cut == cut) == 1
-  }
+  prove every cut in second { first.has(cut) } by { prove first.count(it => it == cut) == 1 }
 
   same_members_sorted(first, second, (cut, other) => comes_before(plant, cut, other))
 }
 
 // Whoever follows the guide finds each stem still on the plant: the node below a cut hasn't gone
 // with an earlier piece. This doesn't rest on what `height` and `carries` mean.
-pub proof fn stump_is_still_there(plant: Plant, cuts: [NodeId], earlier: Size, later: Size) {
-  require earlier < later < divide(plant, cuts).pieces.size
-  claim if plant.nodes[divide(plant, cuts).pieces[later].cut].below is some(stump) {
-    not divide(plant, cuts).pieces[earlier].nodes.has(stump)
+pub proof fn stump_is_still_there(
+  plant: Plant,
+  cuts: [NodeId],
+  is_stem_by_stem: Bool,
+  earlier: Size,
+  later: Size,
+) {
+  spec pieces = divide(plant, cuts, is_stem_by_stem).pieces
+
+  require earlier < later < pieces.size
+
+  claim if plant.nodes[pieces[later].cut].below is some(stump) {
+    not pieces[earlier].nodes.has(stump)
   }
 }
 
@@ -206,15 +239,13 @@ proof fn carried_is_higher(plant: Plant, base: NodeId, id: NodeId) {
   if plant.nodes[id].below is some(below) { carried_is_higher(plant, base, below) }
 }
 
-// Of the cuts between a node and the soil, the nearest is the highest, and so is made first.
-proof fn nearest_cut_is_highest(plant: Plant, cuts: [NodeId], cut: NodeId, id: NodeId) {
+// Any other cut between a node and the soil would take off the nearest, and so is made after it.
+proof fn nearest_cut_is_carried(plant: Plant, cuts: [NodeId], cut: NodeId, id: NodeId) {
   require cut < plant.nodes.size and id < plant.nodes.size and cuts.has(cut)
   decreases id
   claim if plant.carries(cut, id) {
-    cut_below(plant, cuts, id) is some(nearest)
-      and (nearest == cut or plant.height(nearest) > plant.height(cut))
+    cut_below(plant, cuts, id) is some(nearest) and plant.carries(cut, nearest)
   }
 
-  carried_is_higher(plant, cut, id)
-  if plant.nodes[id].below is some(below) { nearest_cut_is_highest(plant, cuts, cut, below) }
+  if plant.nodes[id].below is some(below) { nearest_cut_is_carried(plant, cuts, cut, below) }
 }

@@ -2,6 +2,7 @@
 import ./division { cut_below, divide }
 import ./plant { NodeId, Plant, leaves_among }
 import ./requirements { Requirements, Tally, Verdict }
+import ./stem_order { never_comes_back, takes_earliest_letter }
 
 // One cut, and the piece that it takes off. Only a cutting has a pot.
 pub data Step {
@@ -29,15 +30,14 @@ fn tally_of(plant: Plant, nodes: [NodeId]) -> Tally {
 
 pub fn Guide.new(plant: Plant, cuts: [NodeId], wanted: Requirements) -> Guide {
   // The steps are the division's pieces, in its order, and are numbered from 1.
-  spec divided = divide(plant, cuts, wanted.is_stem_by_stem)
-  claim result.steps.size == divided.pieces.size
+  claim result.steps.size == divide(plant, cuts, wanted.is_stem_by_stem).pieces.size
   claim every at in 0..result.steps.size {
     result.steps[at].number == at + 1
-      and result.steps[at].cut == divided.pieces[at].cut
-      and result.steps[at].nodes == divided.pieces[at].nodes
+      and result.steps[at].cut == divide(plant, cuts, wanted.is_stem_by_stem).pieces[at].cut
+      and result.steps[at].nodes == divide(plant, cuts, wanted.is_stem_by_stem).pieces[at].nodes
   }
 
-  claim result.parent_nodes == divided.parent
+  claim result.parent_nodes == divide(plant, cuts, wanted.is_stem_by_stem).parent
 
   // The figures are those of the nodes that each part really has.
   claim every step in result.steps {
@@ -129,6 +129,16 @@ pub fn Guide.new(plant: Plant, cuts: [NodeId], wanted: Requirements) -> Guide {
 pub fn Guide.step_at(self, cut: NodeId) -> Step? { @steps.first_where(step => step.cut == cut) }
 
 pub fn Guide.waste(self) -> Int { @steps.size - @cuttings }
+
+// With One stem at a time, the guide never comes back to a stem that it has left.
+pub proof fn finishes_each_stem(plant: Plant, cuts: [NodeId], wanted: Requirements) {
+  require wanted.is_stem_by_stem
+
+  spec order = Guide(plant, cuts, wanted).steps.map(step => step.cut)
+  claim never_comes_back(plant, order) and takes_earliest_letter(plant, order)
+
+  prove order == divide(plant, cuts, true).pieces.map(piece => piece.cut)
+}
 
 spec fn is_all_cut_at_soil(plant: Plant, cuts: [NodeId]) -> Bool {
   every id in 0..plant.nodes.size { plant.nodes[id].below is not none or cuts.has(id) }

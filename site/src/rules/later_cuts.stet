@@ -40,12 +40,18 @@ pub proof fn part_is_unique(
   claim one == other
 }
 
-proof fn piece_is_a_part(plant: Plant, cuts: [NodeId], at: Size) {
-  spec pieces = divide(plant, cuts).pieces
+proof fn piece_is_a_part(plant: Plant, cuts: [NodeId], is_stem_by_stem: Bool, at: Size) {
+  spec pieces = divide(plant, cuts, is_stem_by_stem).pieces
 
   require at < pieces.size
 
   claim is_part(plant, cuts, pieces[at].cut, pieces[at].nodes)
+
+  // Every node is somewhere, and no other piece has this cut.
+  prove pieces.all_distinct(piece => piece.cut)
+  prove every id in 0..plant.nodes.size {
+    cut_below(plant, cuts, id) is none or any piece in pieces { piece.nodes.has(id) }
+  }
 }
 
 pub proof fn guide_has_the_parts(plant: Plant, cuts: [NodeId], wanted: Requirements) {
@@ -67,7 +73,7 @@ pub proof fn guide_has_the_parts(plant: Plant, cuts: [NodeId], wanted: Requireme
   prove every at in 0..guide.steps.size {
     is_part(plant, cuts, guide.steps[at].cut, guide.steps[at].nodes)
   } by {
-    piece_is_a_part(plant, cuts, at)
+    piece_is_a_part(plant, cuts, wanted.is_stem_by_stem, at)
   }
 }
 
