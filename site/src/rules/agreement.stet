@@ -47,7 +47,6 @@ pub proof fn agrees_in_either_order(plant: Plant, cuts: [NodeId], wanted: Requir
   claim after == Guide { ..before, steps: after.steps }
 
   guide_has_the_parts(plant, cuts, wanted)
-  guide_has_the_parts(plant, cuts, flipped)
   true_steps_are_the_guides(plant, cuts, flipped, before.steps)
   part_is_unique(plant, cuts, none, before.parent_nodes, after.parent_nodes)
 }

@@ -42,6 +42,7 @@ fn tips_first(plant: Plant, cuts: [NodeId]) -> List<NodeId> {
   order
 }
 
+// Either order has each cut once, and makes it before any other that would take it off.
 fn cutting_order(plant: Plant, cuts: [NodeId], is_stem_by_stem: Bool) -> List<NodeId> {
   claim every id in result { id < plant.nodes.size and cuts.has(id) }
   claim every id in 0..plant.nodes.size {
@@ -208,7 +209,7 @@ pub proof fn same_cuts_same_order(
   prove every cut in first { second.has(cut) } by { prove second.count(it => it == cut) == 1 }
 
   // The same goes the other way round.
-  prove every cut in second { first.has(cut) } by { prove first.count(it => it == cut) == 1 }
+  prove every cut in second { first.has(cut) }
 
   same_members_sorted(first, second, (cut, other) => comes_before(plant, cut, other))
 }

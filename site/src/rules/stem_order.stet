@@ -139,6 +139,7 @@ proof fn carried_has_no_earlier_letter(plant: Plant, base: NodeId, id: NodeId) {
   if plant.nodes[id].below is some(below) { carried_has_no_earlier_letter(plant, base, below) }
 }
 
+// The rules still hold with the chosen stem's cuts put before the `rest`.
 proof fn one_stem_goes_first(
   plant: Plant,
   own: [NodeId],
@@ -161,8 +162,6 @@ proof fn one_stem_goes_first(
   claim never_comes_back(plant, own + rest)
   claim takes_earliest_letter(plant, own + rest)
 
-  prove every cut in own { cuts.has(cut) }
-  prove every cut in rest { cuts.has(cut) }
-  prove every cut in cuts { (own + rest).has(cut) }
+  // When a later stem is begun, what's left is the same as it is in `rest` alone.
   prove every at in 0..rest.size { (own + rest)[own.size + at..] == rest[at..] }
 }
