@@ -1,6 +1,10 @@
 // What the box "One stem at a time" does on each screen.
 import test_tabs { BrowserTab, css, open_tab }
+import ./growing/species { Stock }
+import ./lesson { Cut, Lesson }
+import ./opening { open_lesson }
 import ./practicing { figures, grade, heading, make_cuts, place, said }
+import ./rules/requirements { Requirements }
 
 with test_tabs
 
@@ -227,4 +231,20 @@ test "ticking or unticking it starts an attempt over" {
     owner.click(box)
     expect said(staff) == []
   }
+}
+
+test "on the largest plant, cut at every node, the guide visits each of its 16 stems once" {
+  set_time_limit(120s)
+  tab = open_lesson(Lesson {
+    stock: Stock { species: :coleus, age: :overgrown, seed: 9396 },
+    wanted: Requirements { is_stem_by_stem: true },
+    cuts: List.filled_by(50, node => Cut { node }),
+  })
+
+  tab.click("Cutting guide")
+  stems = order(tab).map(name => "{name.cut(',').0}")
+  expect stems.size == 50 and Set.of(stems).size == 16
+  var moves = 0
+  for at in 1..50 { moves += Int(stems[at] != stems[at - 1]) }
+  expect moves == 15
 }
