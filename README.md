@@ -41,8 +41,10 @@ These are proved for every plant, set of cuts and requirements, in site/src/rule
 
 - Every node, with its leaves, is in exactly one piece or in the parent, and the counts add up to the whole plant's. A node goes with the nearest cut below it, or stays with the parent if there's none.
 - A piece is a cutting just when it has enough nodes and enough leaves. Any other is waste, and is never given a pot. The reason given is true: too few nodes, or else too few leaves.
-- The cuts are numbered from the tips inward: one with more nodes between it and the soil comes first. No cut is on a piece that has already come off.
-- Of two cuts at the same height, the one whose node grew first comes first. So the same cuts get the same numbers, in whatever order they were marked.
+- No cut is on a piece that has already come off, and the same cuts get the same numbers, in whatever order they were marked. Both hold with *One stem at a time* or without it.
+- Without it, the cuts are numbered from the tips inward: one with more nodes between it and the soil comes first. Of two at the same height, the one whose node grew first comes first.
+- With it, the guide never comes back to a stem that it has left, and goes down each from its highest cut. An earlier letter is only passed over if one of its cuts would take off another stem that's still to be cut. That the rules' stems are the lettered ones in the picture is only tested.
+- Ticking it changes no piece, verdict, total or warning, but only the cuts' numbers and which pot a cutting goes in.
 - The guide is flagged for a warning just when the parent keeps fewer leaves than you asked for.
 - It's flagged for another just when the parent has no node, which is when every stem is cut at the soil. Your requirements make no difference to that.
 - The number of pots is the fewest that hold the cuttings. Every cutting has a pot, and none is empty or overfull. They fill in cutting order, each before the next is begun.
@@ -83,6 +85,8 @@ These are only tested.
 - A seed always grows the same branching plant. For 100 of the 10,000 seeds, in every species and size, a test pins each node's letter, place and leaves, and the node that it grows from. Another opens an old link, and reads its guide.
 - Suggestions go on after the first, and leave your own pieces with the nodes that they had.
 - A rehearsal leaves no cut out.
+- *One stem at a time* changes no suggestion and no target. Each screen and the paper show its order, the guide has its sentence, and it's saved, linked and undone.
+- After *Cut*, that cut's outcome and mistakes are inside the window, on a phone held either way and on a wide screen.
 - Practice shows its target, outcomes and figures, tells nothing of a piece before its cut, and shows a note only after its cut, on your plant. It starts over when it should, and leaves your guide, links and Undo alone.
 - A practice link opens on Practice, and shows no cut on the way, even behind its question.
 - Saving, a crash that empties the browser's local storage, Undo, links, two tabs at once, the keyboard, touch and the fit on a phone.
@@ -97,7 +101,8 @@ The brief leaves these open.
 - A parent that's short of leaves, or has no node left, gets a warning, but the cut is allowed, since a mistake can be worth showing.
 - The leaves of a buried node are drawn standing up out of the mix. A cutting that's large, or hangs below its cut, is drawn with a longer first stem, so that no second node is buried.
 - A label with no room in its usual place turns aside or moves further out, and is never dropped or shrunk. It may cover a leaf, a stem or the edge of a node. A letter that's nearer to another node than to its own has a line to its own.
-- Practice lists the latest cut first, so that it's in view, and sets out the target's pots from the start. With a target of 0 it has no *Finish*, so nobody passes by doing nothing.
+- Practice lists the latest cut first, and sets out the target's pots from the start. After *Cut*, the page scrolls just far enough to show what's said of it. With a target of 0 it has no *Finish*, so nobody passes by doing nothing.
+- A guide with no cuts has no steps, so it doesn't say to finish each stem.
 - The demonstration marks each cut before making it, and shows your note on it afterward. *Back to my attempt* returns to the trainee's own result.
 - A link with the same plant, cuts and requirements doesn't restart an attempt, even one on another plant.
 - A practice link isn't a lock. The other screens still have your cuts, and a reload opens on the first.
@@ -111,7 +116,7 @@ The brief leaves these open.
 
 | In site/src/ | |
 |-|-|
-| rules/ | The plant as a tree, its division, the guide, the suggestions, and a practice attempt and its target, with their claims |
+| rules/ | The plant as a tree, its division, the order of the cuts, the guide, the suggestions, and a practice attempt and its target, with their claims |
 | growing/ | The species, and how a seed grows into a shape |
 | drawing/ | Where each part and label goes in the picture, and its SVG |
 | screens/ | The four screens and their parts |
