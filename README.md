@@ -37,43 +37,46 @@ The browser keeps one plant at a time, so copy its link if you want to come back
 
 ## The rules
 
+The proofs cover how the answers are worked out. Passing your lesson to that code, and showing or printing its answers, are only tested. Nothing proves that the page never stops with an error, or that growing a plant always ends.
+
 These are proved for every plant, set of cuts and requirements, in site/src/rules/.
 
 - Every node, with its leaves, is in exactly one piece or in the parent, and the counts add up to the whole plant's. A node goes with the nearest cut below it, or stays with the parent if there's none.
 - A piece is a cutting just when it has enough nodes and enough leaves. Any other is waste, and is never given a pot. The reason given is true: too few nodes, or else too few leaves.
 - No cut is on a piece that has already come off, and the same cuts get the same numbers, in whatever order they were marked. Both hold with *One stem at a time* or without it.
 - Without it, the cuts are numbered from the tips inward: one with more nodes between it and the soil comes first. Of two at the same height, the one whose node grew first comes first.
-- With it, the guide never comes back to a stem that it has left, and goes down each from its highest cut. An earlier letter is only passed over if one of its cuts would take off another stem that's still to be cut. That the rules' stems are the lettered ones in the picture is only tested.
-- Ticking it changes no piece, verdict, total or warning, but only the cuts' numbers and which pot a cutting goes in.
-- The guide is flagged for a warning just when the parent keeps fewer leaves than you asked for.
-- It's flagged for another just when the parent has no node, which is when every stem is cut at the soil. Your requirements make no difference to that.
+- With it, the guide never comes back to a stem that it has left, and goes down each from its highest cut. An earlier letter is only passed over if one of its cuts would take off another stem that's still to be cut.
+- Ticking it changes no piece, verdict, total or warning. Only the cuts' numbers, and which pot a cutting goes in, can change.
+- The guide has a warning just when the parent keeps fewer leaves than you asked for.
+- It has another just when the parent has no node, which is when every stem is cut at the soil. Your requirements make no difference to that.
 - The number of pots is the fewest that hold the cuttings. Every cutting has a pot, and none is empty or overfull. They fill in cutting order, each before the next is begun.
 - Suggestions keep your cuts, add one cutting for each new cut, and never leave the parent short of leaves. Those rules are checked on every call: each suggestion is tried against them before it's kept.
 - Suggested cuts are all on the parent, and none is just above the soil. So each stem that you've left in the soil keeps its lowest node.
-- If nothing is suggested, then no one cut on the parent, other than at the soil, would give another cutting and leave it enough leaves.
+- A cut is suggested whenever the parent can spare a cutting without being cut at the soil. That's proved of the first suggestion. Finding more after it is only tested.
 
 These are proved of Practice, in the same folder.
 
 - A cut takes all that's still attached above it, and only what's left on the parent can be cut. Nothing can be once the attempt is finished, or if the target is 0. A cut changes nothing that was said of an earlier one.
 - An attempt's pieces, verdicts and totals are those that the first screen gives for the same cuts, marked in any order. Its cuts are numbered, and its pots fill, in the order made.
 - Each of the three mistakes is recorded just when it's made, and once. An attempt has passed just when it's finished, with at least the target's cuttings and no mistake. The order of a cut's mistakes, the advice and the two numbers after "Not yet" are only tested.
-- The target follows its rule, and can always be met: the demonstration's cuts can all be made, each gives a cutting, and none is a mistake. They're the suggested ones, in the guide's order, and the demonstration never counts as passed.
+- The target follows its rule under *Practice* above, and can always be met: *Show me a way* takes that many cuttings, with no mistake. It never counts as passed. Which cuts it makes, and their order, are only tested.
 
 These are proved too.
 
-- Every cut that a picture is given has its number there. The room that's kept for each number and letter is of full size, is inside the picture, and overlaps no other's (site/src/drawing/).
+- Each cut that a picture marks has its number. Each number and letter gets a full-size space inside the picture, and no two of those spaces overlap (site/src/drawing/). That the text fits its space is only tested.
 - Adding a cut, removing one or writing its note leaves the plant, the requirements and every other cut and note as they were. Another plant starts with no cuts, and keeps the requirements (site/src/lesson.stet).
-- The function behind *Clear* and a new plant drops no note that isn't blank, unless it's told that you've agreed. If there's no such note it goes ahead, and the number of notes that it reports is the number that go (site/src/lesson.stet). Asking you, and passing on your answer, are only tested.
+- *Clear* and a new plant drop none of your notes unless you agree, and the count of notes that would go is right. Blank notes don't count, and with no others they go ahead (site/src/lesson.stet). Asking you, and passing on your answer, are only tested. This doesn't cover removing a cut, which drops its note without asking, or opening a link.
 
-The compiler checks that nothing saves the lesson but the first screen, its question about notes, a link and the shortcuts for Undo and Redo (site/src/app.stet). That those shortcuts do nothing on Practice is only tested.
+The compiler checks that only the first screen, its question about notes, a link and the shortcuts for Undo and Redo can change the saved lesson (site/src/app.stet). That those shortcuts do nothing on Practice is only tested.
 
-Which of two cuts is higher rests on a small definition, `Plant.height`, which has its own test. The proofs are about what functions return, and stop short of the views and the styles. They don't show that the page never panics, or that growing a plant always ends.
+Which of two cuts is higher rests on a small definition, `Plant.height`, which has its own test.
 
 Three things are checked as the page runs: that the requirements and the seed in a saved lesson or a link are in range, that a trainee's cut is on a place that's left, and that a picture has at most 88 labels. A test shows that no plant can have more than 74.
 
 These are only tested.
 
 - The page shows and prints those figures, the notes, the warnings and the species' advice. Pointing at a stem says if its cut would take the parent's last node. The guide prints the same from dark mode as from light.
+- A cut's name, such as "Stem B, between nodes 5 and 6", says where it is. The stems that *One stem at a time* finishes are the lettered ones in the picture.
 - The drawing has the nodes and leaves that are counted, and its marks and pieces are in the right places.
 - Each piece has a border of its own, which is marked as dashed just for waste. How plain they are in black and white was judged by eye.
 - A potted cutting has its lowest node in the mix, with its roots, and every other node above it.
@@ -83,8 +86,9 @@ These are only tested.
 - No one button or menu drops a note without asking, apart from removing its cut. Declining changes nothing, and the question closes when the lesson changes.
 - The labels that the browser draws are whole, and clear of each other and the zoom buttons. That's measured on three plants, for a wide window, a phone and paper, in the fonts of the machine that runs the tests.
 - A seed always grows the same branching plant. For 100 of the 10,000 seeds, in every species and size, a test pins each node's letter, place and leaves, and the node that it grows from. Another opens an old link, and reads its guide.
-- Suggestions go on after the first, and leave your own pieces with the nodes that they had.
+- Suggestions leave your own pieces with the nodes that they had.
 - A rehearsal leaves no cut out.
+- *Show me a way* makes suggested cuts, in the guide's order. With *One stem at a time*, that isn't always so: see bug 1 in REVIEWS.md.
 - *One stem at a time* changes no suggestion and no target. Each screen and the paper show its order, the guide has its sentence, and it's saved, linked and undone.
 - After *Cut*, that cut's outcome and mistakes are inside the window, on a phone held either way and on a wide screen.
 - Practice shows its target, outcomes and figures, tells nothing of a piece before its cut, and shows a note only after its cut, on your plant. It starts over when it should, and leaves your guide, links and Undo alone.
