@@ -42,3 +42,41 @@ All of it was on the built site, in Chromium.
 - Links that are cut short, or have repeated cuts or numbers out of range. Notes with markup, emoji, line breaks and composed text.
 - Printing to PDF, up to 50 cuts and a note that nearly fills a page. On that largest plant, *Suggest cuts*, opening Practice and each step of the demonstration took under 0.3 seconds.
 - In a scratch copy, having Practice change the lesson. The compiler refused it, as README.md says.
+
+## 2027-01-08, at f18ad06
+
+A second look at the same code, where the first didn't go. Two more small bugs, numbered on from those above. Each changes the saved lesson by accident, and the Undo button takes it back until a reload. Every figure that was looked at was right for the requirements shown.
+
+### Bugs
+
+**3. On a phone, scrolling past the requirements can change one.**
+
+- Input: a first visit, on a touch screen 390 wide and 664 high. Scroll until *Your requirements* shows. To go on to the cuts, put a finger down three quarters of the way along *Nodes a cutting needs*, well clear of its knob, and swipe straight up.
+- Right answer: the page scrolls, and the lesson stays as it was. The finger never moved sideways, and the sliders lie across the way from the picture to the notes.
+- What it did: the page scrolled, and the requirement went from 2 to 6, with no message. That was saved, so after a reload the guide said "Expect 0 pots" in place of 2, with all five pieces as waste.
+- All four sliders do it, and the other changes are easier to miss. A swipe from the left end of *Leaves the parent needs* took it from 12 to 0 and changed no total, so the parent could no longer be warned of as short. One from *Cuttings to a pot* took it from 3 to 5, and the pots from 2 to 1.
+- This was Chromium's emulated touch, and not a real phone. A bare slider on an empty page does the same there.
+
+**4. After the Undo button, Ctrl+Z in a note can double a note, or erase the wrong one.**
+
+- Input: on a first visit, select all of cut 1's note and press Backspace. Press the Undo button, which brings it back. Click in that note, or in cut 2's, and press Ctrl+Z.
+- Right answer: nothing changes, since the only change has already been undone. README.md says that Ctrl+Z undoes on the first screen.
+- What it did: cut 1's note became "Young tips root fastest. Leave a finger's width of stem below the node.Young tips root fastest. Leave a finger's width of stem below the node." That was saved, and was on the guide.
+- It can erase too. Type "first" on cut 2 and "second" on cut 3, and press the Undo and Redo buttons. Click in cut 3's note, and press Ctrl+Z twice. "second" should go first, as it does if the buttons aren't used. But the first press did nothing, and the next erased "first". No number of presses took back "second".
+
+### For the owner to decide
+
+Nothing new. The three questions above are still open.
+
+### What was tried
+
+The first item ran as native code in a scratch copy, and the rest on the built site, in Chromium.
+
+- All 120,000 plants, with *Suggest cuts* and the usual requirements. Each finished growing, had its full size and a different name for every cut, and fitted the first screen's picture and the finished bench. On the first screen its labels stayed near what they name.
+- What's under the pointer at nine points along each of 14,400 stems, on 432 plants, uncut or after *Suggest cuts*, some on a phone. It was never another stem. On a crowded plant a number can cover part of a stem, as README.md allows.
+- Whether staff can count the leaves on Practice. On 200 mature and overgrown plants, at least 45% of each leaf showed.
+- Lessons and links made by three earlier versions (53303af, c1c201e and a3b8032). They opened with the same cuts, order and notes. A tab that's still on the last of those can't save once a newer one has, and says so.
+- Twelve runs of 150 random clicks and keys, then Undo to the start, Redo to the end and a reload. Each came back to the same guide, with no error.
+- The keyboard on the first three screens, held keys, swipes on the picture, high contrast, and a processor slowed six times. Practice's text for a screen reader gave away no note or verdict.
+- Fast typing with three tabs open, a reload straight after typing, and a browser that blocks storage, where the page works and says that it can't save.
+- Printing from a phone to A5, with a note three pages long, which came out whole. While the question about notes is open, the browser's Print gives the question, and not the guide.
