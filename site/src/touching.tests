@@ -1,6 +1,6 @@
 // What a finger does on a phone. One that scrolls the page changes nothing.
 import test_tabs { BrowserTab, css, open_blank_tab }
-import ./practicing { figures }
+import ./practicing { figures, make_cuts, place }
 
 with test_tabs
 
@@ -76,4 +76,58 @@ test "a sideways drag or a tap sets a slider in one step, and a swipe leaves Red
   expect requirements(tab) == "6 2 12 5"
   tab.tap("Undo")
   expect requirements(tab) == "6 2 12 3"
+}
+
+// A swipe may slant, waver before it sets off, turn aside once it has, or come back.
+const swipes: List<List<(F64, F64)>> = [
+  [(0.0, -60.0)],
+  [(0.0, 60.0)],
+  [(-50.0, -60.0)],
+  [(9.0, 0.0), (9.0, -60.0)],
+  [(0.0, -40.0), (-90.0, -40.0)],
+  [(0.0, -60.0), (0.0, 0.0)],
+]
+
+const controls = "main :is(input, select, textarea, button, .cut-mark, #stem-14, #stem-31)"
+
+// It finds the controls on the page, so that one that's added later is tried too.
+test "no swipe, from any control, changes the lesson, an attempt, Undo or Redo" {
+  set_time_limit(300s)
+  (screen, path) = (each("Mark the cuts", "Practice"), each(swipes))
+  tab = open_phone()
+  for count in ["4", "2"] { tab.type(per_pot, count) }
+  tab.click("Undo")
+  tab.click(screen)
+  if screen == "Practice" {
+    make_cuts(tab, [place("F", 1)])
+    tab.press_in(place("C", 4), "enter")
+    tab.focus("Cut")
+  }
+
+  (before, app) = (tab.screen(), tab.bounding_box(css(".app")))
+  for control in tab.bounding_boxes(css(controls)) {
+    (x, y) = (control.x + control.width * 0.75 - app.x, control.y + control.height / 2.0 - app.y)
+    tab.scroll_by(css(".app"), 0.0, tab.bounding_box(css(".app")).y + y - 330.0)
+    tab.finger_down(css(".app"), x, y)
+    for (right, down) in path { tab.finger_move(css(".app"), x + right, y + down) }
+    tab.finger_up()
+    expect tab.screen() == before
+  }
+
+  tab.click("Mark the cuts")
+  for (button, count) in [("Redo", 2), ("Undo", 4), ("Undo", 3)] {
+    tab.click(button)
+    expect requirements(tab) == "2 2 12 {count}"
+  }
+
+  expect tab.is_disabled("Undo")
+}
+
+test "a second finger that lands on a slider during a scroll changes nothing" {
+  tab = open_phone()
+  tab.finger_down(css("#requirements"), 10.0, 10.0)
+  tab.finger_move(css("#requirements"), 10.0, -30.0)
+  tab.finger_down(per_pot, 120.0, 12.0, finger: 2)
+  for finger in [2, 1] { tab.finger_up(finger) }
+  expect requirements(tab) == "2 2 12 3" and tab.is_disabled("Undo")
 }
