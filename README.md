@@ -13,6 +13,8 @@ It runs in the browser, with no server. It's written in Stet, whose pages are ex
 
 With a keyboard, Tab to the plant, move with the arrows and cut with Enter. On Practice, Enter picks, and after *Cut* the keyboard is back on the stump. On the first screen, Ctrl+Z undoes, and Ctrl+Shift+Z redoes. To zoom, pinch, double-click away from the stems or use the buttons. A zoomed picture follows the keyboard. A double click or tap on a stem does what a single one does.
 
+A touch that scrolls the page changes nothing, wherever it starts, and nor does one that stops the page as it glides. A tap sets a slider as the finger lifts, and a sideways drag sets it as it goes. Each is one step to undo.
+
 *Clear*, *Grow another* and a change of species or size ask first if they'd drop a note that isn't blank, and say how many. The question closes, and drops nothing, if a link or another tab changes the lesson.
 
 The browser keeps one plant at a time, so copy its link if you want to come back to it after growing another. Undo goes back as far as the last reload, or the last change in another tab. If what's saved can't be read, the page opens with the example.
@@ -83,6 +85,7 @@ These are only tested.
 - Each stem that's still on the plant has its letter. On the first screen and the guide, labels stay near what they name, and in the rehearsal the next cut's number does.
 - No label covers the middle of a node or of a cut.
 - A click on a stem cuts that stem, even just above a fork. A double click or tap does the same, and doesn't zoom.
+- A swipe from any control on the first screen or Practice changes no lesson, attempt, Undo or Redo. That's with Chromium's emulated touch, and not a real phone.
 - No one button or menu drops a note without asking, apart from removing its cut. Declining changes nothing, and the question closes when the lesson changes.
 - The labels that the browser draws are whole, and clear of each other and the zoom buttons. That's measured on three plants, for a wide window, a phone and paper, in the fonts of the machine that runs the tests.
 - A seed always grows the same branching plant. For 100 of the 10,000 seeds, in every species and size, a test pins each node's letter, place and leaves, and the node that it grows from. Another opens an old link, and reads its guide.
@@ -129,4 +132,4 @@ The brief leaves these open.
 
 A saved lesson holds a seed, and not a plant. So a change to how plants grow moves people's cuts to other stems, and the tests in growth.tests are there to catch one.
 
-The page uses Stet's look, icons, tabs, dialog, toasts, tooltips, shortcuts, extra/zoomable, extra/gestures, extra/data_table and extra/undo. It leaves `dialog.confirm` for `dialog.AlertDialog`, since `confirm` declines by itself when a link is pasted into a tab that's already open. The question about notes is drawn in the same way, for as long as the lesson is the one that it asked about.
+The page uses Stet's look, icons, tabs, dialog, toasts, tooltips, shortcuts, extra/zoomable, extra/gestures, extra/data_table and extra/undo. It leaves `dialog.confirm` for `dialog.AlertDialog`, since `confirm` declines by itself when a link is pasted into a tab that's already open. The question about notes is drawn in the same way, for as long as the lesson is the one that it asked about. The sliders are the browser's own, since widgets/range_slider has two thumbs.

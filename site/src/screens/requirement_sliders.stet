@@ -1,6 +1,7 @@
 // The owner's requirements. The numbers are sliders so that none can be left blank or half typed.
 import ../rules/requirements { Requirements }
 import ../session
+import ./slider { Slider }
 
 pub view RequirementSliders() {
   live wanted = session.wanted
@@ -44,19 +45,4 @@ pub view RequirementSliders() {
       "One stem at a time"
     </label>
   </section>
-}
-
-view Slider(label: Str, count: Int, least: Int, most: Int, on.slide: Int) {
-  <label>
-    <span>{label} <b>{count}</b></span>
-    <input
-      type="range"
-      aria-label={label}
-      min={least}
-      max={most}
-      value={count}
-      on.input={on.slide(value)}
-      on.change={session.end_gesture()}
-    />
-  </label>
 }
