@@ -1,4 +1,5 @@
 // Undo and Redo by the keyboard, which a browser would otherwise do in its own way inside a note.
+import random
 import test_tabs { BrowserTab, css, open_tab }
 
 with test_tabs
@@ -40,4 +41,73 @@ test "Ctrl+Z in a note takes back the latest note first, even after the buttons"
   expect (note(tab, 2), note(tab, 3)) == ("", "") and tab.is_disabled("Undo")
   for _ in 0..2 { tab.press("ctrl+shift+z") }
   expect (note(tab, 2), note(tab, 3)) == ("first", "second")
+}
+
+// All of the lesson that shows on the first screen.
+fn lesson_shown(tab: BrowserTab) -> List<Text> {
+  notes = List.filled_by(tab.count(css(".cuts .step")), at => note(tab, at + 1))
+  notes + tab.texts(css(".cuts h3, .requirements b"))
+}
+
+type Edit = write | erase | toggle_cut | slide
+
+fn make_edit(tab: BrowserTab, kind: Edit, number: Int) {
+  field = "Note on cut {number}"
+  match kind {
+    :write => for key in ["o", "k"] { tab.press_in(field, key) }
+    :erase => for key in ["ctrl+a", "backspace"] { tab.press_in(field, key) }
+    :toggle_cut => tab.press_in("Stem B, between nodes 6 and 7", "enter")
+    :slide => tab.type("Cuttings to a pot", "{number}")
+  }
+
+  tab.focus("Species")
+}
+
+// The model is a list of the lessons that the owner has had, and her place in it.
+test "by button or by key, wherever the keyboard is, Undo and Redo walk the lessons that she had" {
+  set_time_limit(300s)
+  var dice = random.new(each(1..=3))
+  tab = open_in_chromium()
+  var had: List<List<Text>> = [lesson_shown(tab)], at = 0
+  for _ in 0..40 {
+    number = dice.below(3) + 1
+    if dice.below(3) == 0 {
+      make_edit(tab, Edit.all[dice.below(Edit.all.size)], number)
+      if lesson_shown(tab) != had[at] {
+        had.truncate(at + 1)
+        had.push(lesson_shown(tab))
+        at += 1
+      }
+    } else {
+      (button, keys, step) = if dice.below(5) < 3 {
+        ("Undo", "ctrl+z", -1)
+      } else {
+        ("Redo", "ctrl+shift+z", 1)
+      }
+
+      match dice.below(4) {
+        0 => if tab.is_enabled(button) { tab.click(button) }
+        1 => tab.press_in(["Species", "Cuttings to a pot", "Clear"][number - 1], keys)
+        else => tab.press_in("Note on cut {number}", keys)
+      }
+
+      if 0 <= at + step < had.size { at += step }
+    }
+
+    expect lesson_shown(tab) == had[at]
+    expect (tab.is_enabled("Undo"), tab.is_enabled("Redo")) == (at > 0, at < had.size - 1)
+  }
+}
+
+test "behind a question the keys change nothing, and leave the browser nothing to redo" {
+  set_time_limit(120s)
+  tab = open_in_chromium()
+  tab.type("Note on cut 2", "first")
+  before = lesson_shown(tab)
+  tab.click("Clear")
+  for _ in 0..2 { tab.press("ctrl+z") }
+  tab.click("Keep my notes")
+  expect lesson_shown(tab) == before
+  tab.press_in(each("Clear", "Note on cut 2"), "ctrl+y")
+  expect lesson_shown(tab) == before
 }
