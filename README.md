@@ -11,7 +11,7 @@ It runs in the browser, with no server. It's written in Stet, whose pages are ex
 - **Practice.** Staff cut the plant themselves, toward a target, and can't mend a cut. They're told of each piece and each mistake only once the cut is made. After *Finish*, *Show me a way* steps through an attempt that would pass.
 - **Cutting guide.** Print the numbered guide, which has the species' advice above its steps, or copy a link that holds the plant, the cuts and the notes. A practice link holds the same, and opens on Practice.
 
-With a keyboard, Tab to the plant, move with the arrows and cut with Enter. On Practice, Enter picks, and after *Cut* the keyboard is back on the stump. On the first screen, Ctrl+Z undoes, and Ctrl+Shift+Z redoes. To zoom, pinch, double-click away from the stems or use the buttons. A zoomed picture follows the keyboard. A double click or tap on a stem does what a single one does.
+With a keyboard, Tab to the plant, move with the arrows and cut with Enter. On Practice, Enter picks, and after *Cut* the keyboard is back on the stump. On the first screen, Ctrl+Z does what the Undo button does, and Ctrl+Shift+Z what Redo does, even in a note. There Ctrl+Y redoes too, and the browser's own Undo is replaced by the page's. A run of typing in one note is one step. To zoom, pinch, double-click away from the stems or use the buttons. A zoomed picture follows the keyboard. A double click or tap on a stem does what a single one does.
 
 A touch that scrolls the page changes nothing, wherever it starts, and nor does one that stops the page as it glides. A tap sets a slider as the finger lifts, and a sideways drag sets it as it goes. Each is one step to undo.
 
@@ -86,6 +86,7 @@ These are only tested.
 - No label covers the middle of a node or of a cut.
 - A click on a stem cuts that stem, even just above a fork. A double click or tap does the same, and doesn't zoom.
 - A swipe from any control on the first screen or Practice changes no lesson, attempt, Undo or Redo. That's with Chromium's emulated touch, and not a real phone.
+- Undo and Redo, by button or by key, in a note or out of one, step through just the lessons that you had.
 - No one button or menu drops a note without asking, apart from removing its cut. Declining changes nothing, and the question closes when the lesson changes.
 - The labels that the browser draws are whole, and clear of each other and the zoom buttons. That's measured on three plants, for a wide window, a phone and paper, in the fonts of the machine that runs the tests.
 - A seed always grows the same branching plant. For 100 of the 10,000 seeds, in every species and size, a test pins each node's letter, place and leaves, and the node that it grows from. Another opens an old link, and reads its guide.

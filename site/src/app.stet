@@ -1,4 +1,5 @@
 // Where to Take Cuttings: plan how to divide a houseplant before anyone picks up the scissors.
+import browser
 import widgets/shortcuts { Command }
 import widgets/tabs
 import widgets/toasts
@@ -30,20 +31,40 @@ fn obey(shortcut: Shortcut) {
   }
 }
 
+// The browser has a history of its own for text, which knows nothing of the lesson's, and would
+// spoil a note. Its menus can still ask for it, and so can keys that the page doesn't hear.
+fn replace_text_history(handle: EventHandle) {
+  event = browser.event_of(handle)?.as<InputEvent>() else return
+  shortcut: Shortcut = match event.input_type {
+    "historyUndo" => :undo
+    "historyRedo" => :redo
+    else => return
+  }
+
+  event.prevent_default()
+  if document.query_selector("textarea:focus") is not none { obey(shortcut) }
+}
+
 view Page() {
   var screen = Screen.marking
   var listener = shortcuts.Listener()
-  live commands = [
-    Command { id: Shortcut.undo, label: "Undo", keys: "mod+z" },
-    Command { id: Shortcut.redo, label: "Redo", keys: "mod+shift+z" },
-  ]
 
   fn press(event: KeyEvent) {
     if @screen != :marking { return }
-    obey(@listener.press(event, @commands) else return)
+
+    var commands: List<Command<Shortcut>> = [
+      Command { id: :undo, label: "Undo", keys: "mod+z" },
+      Command { id: :redo, label: "Redo", keys: "mod+shift+z" },
+    ]
+
+    // A browser redoes text by this key too.
+    if event.in_text_field { commands.push(Command { id: :redo, label: "Redo", keys: "mod+y" }) }
+
+    // The listener would leave these keys to a note.
+    obey(@listener.press(KeyEvent { ..event, in_text_field: false }, commands) else return)
   }
 
-  <div class="app" on.keydown={press(event)}>
+  <div class="app" on.keydown={press(event)} on.beforeinput={replace_text_history(event.handle)}>
     <header class="masthead">
       <hgroup>
         <h1>"Where to Take Cuttings"</h1>

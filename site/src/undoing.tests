@@ -111,3 +111,26 @@ test "behind a question the keys change nothing, and leave the browser nothing t
   tab.press_in(each("Clear", "Note on cut 2"), "ctrl+y")
   expect lesson_shown(tab) == before
 }
+
+test "Ctrl+Z goes on working after it has removed the note that the keyboard was in" {
+  set_time_limit(120s)
+  tab = open_in_chromium()
+  example = lesson_shown(tab)
+  tab.type("Cuttings to a pot", "5")
+  tab.press_in("Stem B, between nodes 6 and 7", "enter")
+  tab.type("Note on cut 1", "Tip.")
+  latest = lesson_shown(tab)
+  for _ in 0..3 { tab.press("ctrl+z") }
+  expect lesson_shown(tab) == example
+  for _ in 0..3 { tab.press("ctrl+shift+z") }
+  expect lesson_shown(tab) == latest
+}
+
+test "in a note, Ctrl+Y redoes too, and typing after Ctrl+Z is a new step" {
+  tab = open_tab("/")
+  tab.type("Note on cut 2", "Leg")
+  for (keys, text) in [("ctrl+z", ""), ("ctrl+y", "Leg"), ("s", "Legs"), ("ctrl+z", "Leg")] {
+    tab.press(keys)
+    expect note(tab, 2) == text
+  }
+}
