@@ -1,0 +1,39 @@
+// Which screen the page opens on, when it's loaded again.
+import test_tabs { BrowserTab, css, open_tab }
+import ./practicing { heading, make_cuts, place, said, standing_nodes }
+
+with test_tabs
+
+fn screen_of(tab: BrowserTab) -> Text { tab.texts(css("[role=tab][aria-selected=true]")).join("") }
+
+fn copy_link(tab: BrowserTab, button: Str) -> Text {
+  tab.click("Cutting guide")
+  tab.click(button)
+  "/#{tab.copied()?.cut('#').1 else panic("no link was copied")}"
+}
+
+fn reload_without_answers(tab: BrowserTab) {
+  always(() => tab.texts(css(".cut-mark, .step, .note, textarea")).is_empty(), () => tab.reload())
+}
+
+test "a reload on Practice stays there, with a fresh attempt on the lesson's plant" {
+  tab = open_tab(copy_link(open_tab("/", browser: "owner"), "Copy practice link"))
+  make_cuts(tab, [place("F", 1)])
+  tab.reload()
+  expect screen_of(tab) == "Practice" and heading(tab) == "Take 4 cuttings"
+  expect standing_nodes(tab) == 32 and said(tab) == []
+
+  tab.click("Try another plant")
+  reload_without_answers(tab)
+  expect screen_of(tab) == "Practice" and tab.has_text(css(".task"), "Golden pothos no. 12.")
+
+  tab.click("Mark the cuts")
+  tab.click("Remove cut 2")
+  tab.reload()
+  expect screen_of(tab) == "Mark the cuts" and tab.count(css(".cuts .step")) == 4
+
+  tab.click("Practice")
+  reload_without_answers(tab)
+  expect screen_of(tab) == "Practice" and heading(tab) == "Take 3 cuttings"
+  expect screen_of(open_tab("/")) == "Mark the cuts"
+}
