@@ -35,6 +35,7 @@ The browser keeps one plant at a time, so copy its link if you want to come back
 - A finished attempt has passed just when it has at least the target's cuttings and no mistake.
 - *Try another plant* gives another of the same species and size, with a target of its own and none of your notes.
 - An attempt outlasts a visit to another screen, but not a reload. It starts over, on your plant, whenever your plant, cuts or requirements change, but not when a note does.
+- A reload on Practice stays there, with a fresh attempt on your plant, and shows none of your cuts or notes on the way. It doesn't open a link again. A reload on any other screen, and a new tab with no link, open on the first screen.
 - Practicing never changes your lesson, its guide, its links or what Undo would do.
 
 ## The rules
@@ -96,7 +97,7 @@ These are only tested.
 - *One stem at a time* changes no suggestion and no target. Each screen and the paper show its order, the guide has its sentence, and it's saved, linked and undone.
 - After *Cut*, that cut's outcome and mistakes are inside the window, on a phone held either way and on a wide screen.
 - Practice shows its target, outcomes and figures, tells nothing of a piece before its cut, and shows a note only after its cut, on your plant. It starts over when it should, and leaves your guide, links and Undo alone.
-- A practice link opens on Practice, and shows no cut on the way, even behind its question.
+- A practice link opens on Practice, and shows no cut on the way, even behind its question. So does a reload on Practice, however the tab came there.
 - Saving, a crash that empties the browser's local storage, Undo, links, two tabs at once, the keyboard, touch and the fit on a phone.
 
 ## Decisions
@@ -113,7 +114,8 @@ The brief leaves these open.
 - A guide with no cuts has no steps, so it doesn't say to finish each stem.
 - The demonstration marks each cut before making it, and shows your note on it afterward. *Back to my attempt* returns to the trainee's own result.
 - A link with the same plant, cuts and requirements doesn't restart an attempt, even one on another plant.
-- A practice link isn't a lock. The other screens still have your cuts, and a reload opens on the first.
+- A practice link isn't a lock. The other screens still have your cuts.
+- Each tab remembers that it's on Practice, so it opens there too if it leaves the site and comes back. A browser that lets the page store nothing can't remember that, or your lesson, and a reload there opens the example on the first screen.
 
 ## The code
 

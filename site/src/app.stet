@@ -13,13 +13,25 @@ import ./session
 import ./sharing { LinkOpener }
 
 // The lesson only changes by being saved, so nothing on Practice can change it.
-claim never uses Storage.set except [Marking, WipeQuestion, LinkOpener, obey]
+claim never uses Storage.set except [Marking, WipeQuestion, LinkOpener, obey, remember_screen]
 
 table Screen | label: Str {
   marking    | "Mark the cuts"
   rehearsal  | "Rehearse"
   practice   | "Practice"
   guide      | "Cutting guide"
+}
+
+// Every screen but Practice shows the owner's answers, so a reload mustn't take staff off it.
+fn opening_screen() -> Screen {
+  if Storage.get(:tab, "screen") == Screen.practice.name { :practice } else { :marking }
+}
+
+fn remember_screen(screen: Screen) {
+  // The lesson is in another area, so this can't change it.
+  claim before Storage.set(area, _, _) { area == :tab }
+
+  _ = Storage.set(:tab, "screen", screen.name)
 }
 
 type Shortcut = undo | redo
@@ -46,8 +58,14 @@ fn replace_text_history(handle: EventHandle) {
 }
 
 view Page() {
-  var screen = Screen.marking
+  var screen = opening_screen()
   var listener = shortcuts.Listener()
+
+  task keep_screen {
+    restart on @screen
+
+    remember_screen(@screen)
+  }
 
   fn press(event: KeyEvent) {
     if @screen != :marking { return }

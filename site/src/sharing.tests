@@ -88,6 +88,7 @@ test "on a first visit, a practice link opens on Practice, and a reload doesn't 
   tab = open_tab(link_to(young_jade))
   expect heading(tab) == "Take 4 cuttings" and standing_nodes(tab) == 18
   expect tab.count(css(".practice .species-jade")) == 1
+  tab.click("Mark the cuts")
   tab.reload()
   expect tab.is_visible("Suggest cuts") and tab.count(css(".stage .species-jade")) == 1
 }
