@@ -213,6 +213,42 @@ test "Practice has the same target, and Show me a way follows the order" {
   expect tab.is_visible("That meets the target, with no mistake.")
 }
 
+// Returns each cut's name and outcome, which have to be the same in the guide and in Show me a way.
+fn guide_and_demonstration(tab: BrowserTab) -> (List<Text>, List<Text>) {
+  (names, pieces) = (order(tab), outcomes(tab))
+  tab.click("Practice")
+  expect heading(tab) == "Take {names.size} cuttings"
+  for button in ["Finish", "Show me a way"] { tab.click(button) }
+  for number in 1..=names.size { tab.click("Make cut {number}") }
+  expect order(tab).reversed() == names and outcomes(tab).reversed() == pieces
+  (names, pieces)
+}
+
+test "in Show me a way, a stem doesn't wait for a cut that's never made" {
+  set_time_limit(120s)
+  tab = open_ticked()
+  for button in ["Clear", "Drop my notes", "Suggest cuts", "Remove cut 8"] { tab.click(button) }
+  (names, pieces) = guide_and_demonstration(tab)
+  expect names == [
+    place("B", 5), place("B", 4), place("B", 2), place("C", 4), place("F", 1), place("G", 2),
+    place("J", 1),
+  ]
+  expect pieces.map(piece => piece.cut_text("Pot ").1 else "waste")
+    == ["1.", "1.", "1.", "2.", "2.", "2.", "3."]
+}
+
+test "on overgrown coleus no. 0, Show me a way begins with stem A, as the guide does" {
+  set_time_limit(120s)
+  tab = open_lesson(Lesson {
+    stock: Stock { species: :coleus, age: :overgrown, seed: 0 },
+    wanted: Requirements { is_stem_by_stem: true },
+  })
+
+  names = [place("A", 6), place("H", 1), place("J", 1)]
+  for name in names { tab.press_in(name, "enter") }
+  expect guide_and_demonstration(tab).0 == names
+}
+
 test "staff still cut in any order, and changing stems is no mistake" {
   tab = practice_sparing_18(true)
   names = [place("F", 1), place("B", 5), place("C", 4), place("B", 4)]
