@@ -22,6 +22,11 @@ pub fn demonstration(plant: Plant, wanted: Requirements, target: Size, made: Siz
   claim result.plant == plant and result.wanted == wanted and result.target == target
   claim result.cuts() == suggested_order(plant, wanted)[..made]
 
+  // Staff are never shown one order and handed another.
+  claim if made == target {
+    result.cuts() == Guide(plant, result.cuts(), wanted).steps.map(step => step.cut)
+  }
+
   // Each cut gives a cutting, and none is a mistake, so the last one meets the target.
   claim result.cuttings() == made
     and every outcome in result.outcomes { outcome.mistakes.is_empty() }

@@ -36,3 +36,14 @@ test "stem by stem, the demonstration takes the first of the same cuts in that o
   ticked = Requirements { ..wanted, is_stem_by_stem: true }
   expect demonstration(forked_plant(), ticked, 2, 2).cuts() == [4, 2]
 }
+
+test "the demonstration has the steps and pots of a guide with just its cuts, on any plant that's grown" (
+  stock: Stock,
+  wanted: Requirements,
+  in_guide: InGuide,
+) {
+  plant = grow(stock).plant
+  target = target_for(plant, wanted, in_guide)
+  shown = demonstration(plant, wanted, target, target)
+  expect shown.guide() == Guide(plant, shown.cuts(), wanted)
+}
