@@ -76,7 +76,9 @@ view Page() {
     ]
 
     // A browser redoes text by this key too.
-    if event.in_text_field { commands.push(Command { id: :redo, label: "Redo", keys: "mod+y" }) }
+    if event.in_text_field {
+      commands.push(Command { id: :redo, label: "Redo", keys: "mod+y" })
+    }
 
     // The listener would leave these keys to a note.
     obey(@listener.press(KeyEvent { ..event, in_text_field: false }, commands) else return)
