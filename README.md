@@ -33,6 +33,7 @@ The browser keeps one plant at a time, so copy its link if you want to come back
 - A click, a tap or Enter picks a place, and *Cut* takes off all that's still attached above it. Cuts are numbered, and pots fill, in the order made. After *Cut*, that cut's outcome and mistakes are in view, even on a phone.
 - A cut can make three mistakes: its piece is waste, it's just above the soil, or the parent has too few leaves after it. There's also advice, which is no mistake, if one more cut would have made two cuttings of the piece. Your note on the same cut of the same plant is shown once that cut is made.
 - A finished attempt has passed just when it has at least the target's cuttings and no mistake.
+- *Show me a way* takes its cuts from the top of the guide that *Suggest cuts* gives on the uncut plant, as many as the target. It makes them in the order of a guide that has just those.
 - *Try another plant* gives another of the same species and size, with a target of its own and none of your notes.
 - An attempt outlasts a visit to another screen, but not a reload. It starts over, on your plant, whenever your plant, cuts or requirements change, but not when a note does.
 - A reload on Practice stays there, with a fresh attempt on your plant, and shows none of your cuts or notes on the way. It doesn't open a link again. A reload on any other screen, and a new tab with no link, open on the first screen.
@@ -62,7 +63,7 @@ These are proved of Practice, in the same folder.
 - A cut takes all that's still attached above it, and only what's left on the parent can be cut. Nothing can be once the attempt is finished, or if the target is 0. A cut changes nothing that was said of an earlier one.
 - An attempt's pieces, verdicts and totals are those that the first screen gives for the same cuts, marked in any order. Its cuts are numbered, and its pots fill, in the order made.
 - Each of the three mistakes is recorded just when it's made, and once. An attempt has passed just when it's finished, with at least the target's cuttings and no mistake. The order of a cut's mistakes, the advice and the two numbers after "Not yet" are only tested.
-- The target follows its rule under *Practice* above, and can always be met: *Show me a way* takes that many cuttings, with no mistake. It never counts as passed. Which cuts it makes, and their order, are only tested.
+- The target follows its rule under *Practice* above, and can always be met: *Show me a way* takes that many cuttings, with no mistake. It makes them in the order that a guide with just those cuts gives, with *One stem at a time* or without it. It never counts as passed. Which cuts it makes is only tested.
 
 These are proved too.
 
@@ -93,7 +94,7 @@ These are only tested.
 - A seed always grows the same branching plant. For 100 of the 10,000 seeds, in every species and size, a test pins each node's letter, place and leaves, and the node that it grows from. Another opens an old link, and reads its guide.
 - Suggestions leave your own pieces with the nodes that they had.
 - A rehearsal leaves no cut out.
-- *Show me a way* makes suggested cuts, in the guide's order. With *One stem at a time*, that isn't always so: see bug 1 in REVIEWS.md.
+- *Show me a way* makes the cuts that its rule under *Practice* gives, and fills the same pots as a guide with just those.
 - *One stem at a time* changes no suggestion and no target. Each screen and the paper show its order, the guide has its sentence, and it's saved, linked and undone.
 - After *Cut*, that cut's outcome and mistakes are inside the window, on a phone held either way and on a wide screen.
 - Practice shows its target, outcomes and figures, tells nothing of a piece before its cut, and shows a note only after its cut, on your plant. It starts over when it should, and leaves your guide, links and Undo alone.

@@ -1,5 +1,6 @@
 // How many cuttings a trainee is asked for, and a way to take them.
 import ./attempt { Attempt }
+import ./division { divide, same_cuts_same_order }
 import ./guide { Guide }
 import ./later_cuts { guide_goes_on, guide_has_the_parts, parent_only_loses, verdicts_stay }
 import ./plant { NodeId, Plant }
@@ -16,11 +17,11 @@ pub fn target_for(plant: Plant, wanted: Requirements, in_guide: Size) -> Size {
   if in_guide == 0 { suggested } else { min(in_guide, suggested) }
 }
 
-// The first `made` of the cuts that are suggested on the uncut plant, in the guide's order.
+// The first `made` cuts of a way to meet the target.
 pub fn demonstration(plant: Plant, wanted: Requirements, target: Size, made: Size) -> Attempt {
   require made <= target <= with_suggestions(plant, [], wanted).size
   claim result.plant == plant and result.wanted == wanted and result.target == target
-  claim result.cuts() == suggested_order(plant, wanted)[..made]
+  claim result.cuts() == guide_order(plant, chosen_cuts(plant, wanted, target), wanted)[..made]
 
   // Staff are never shown one order and handed another.
   claim if made == target {
@@ -34,15 +35,17 @@ pub fn demonstration(plant: Plant, wanted: Requirements, target: Size, made: Siz
   // It isn't finished, so it's never said to have passed.
   claim not result.is_finished
 
-  // There are as many cuts in this order as were suggested, so it doesn't run out.
-  proof enough_are_suggested(plant, wanted)
-  order = suggested_order(plant, wanted)
+  // They're put in order again, since a stem needn't wait for a cut that was left out.
+  chosen = chosen_cuts(plant, wanted, target)
+  order = guide_order(plant, chosen, wanted)
+  proof order_is_settled(plant, chosen, wanted)
+
   var shown = Attempt(plant, wanted, target)
   for at, cut in order[..made] {
     invariant not shown.is_finished and shown.cuts() == order[..at] and shown.cuttings() == at
     invariant every outcome in shown.outcomes { outcome.mistakes.is_empty() }
 
-    proof suggested_cut_is_good(plant, wanted, at)
+    proof next_cut_is_good(plant, chosen, wanted, at)
 
     // A trainee could make this cut too.
     prove shown.places().has(cut)
@@ -55,33 +58,83 @@ pub fn demonstration(plant: Plant, wanted: Requirements, target: Size, made: Siz
   shown
 }
 
-fn suggested_order(plant: Plant, wanted: Requirements) -> List<NodeId> {
-  Guide(plant, with_suggestions(plant, [], wanted), wanted).steps.map(step => step.cut)
+// The first `target` cuts in the guide that Suggest cuts gives on the uncut plant.
+fn chosen_cuts(plant: Plant, wanted: Requirements, target: Size) -> List<NodeId> {
+  require target <= with_suggestions(plant, [], wanted).size
+  claim result.size == target and are_good(plant, result, wanted)
+
+  suggested = with_suggestions(plant, [], wanted)
+  proof suggestions_are_good(plant, wanted)
+  proof first_cuts_are_good(plant, suggested, wanted, target)
+  guide_order(plant, suggested, wanted)[..target]
 }
 
-proof fn enough_are_suggested(plant: Plant, wanted: Requirements) {
+fn guide_order(plant: Plant, cuts: [NodeId], wanted: Requirements) -> List<NodeId> {
+  Guide(plant, cuts, wanted).steps.map(step => step.cut)
+}
+
+// Each gives a cutting of its own, none is at the soil, and they leave the parent enough.
+spec fn are_good(plant: Plant, cuts: [NodeId], wanted: Requirements) -> Bool {
+  guide = Guide(plant, cuts, wanted)
+  guide.steps.size == cuts.size
+    and every step in guide.steps { step.verdict == :cutting }
+    and every cut in cuts {
+      cut < plant.nodes.size and plant.nodes[cut].below is not none
+    }
+    and (cuts.is_empty() or not guide.is_parent_short)
+}
+
+proof fn suggestions_are_good(plant: Plant, wanted: Requirements) {
   spec cuts = with_suggestions(plant, [], wanted)
-  spec steps = Guide(plant, cuts, wanted).steps
-  claim steps.size == cuts.size and every step in steps { step.verdict == :cutting }
+  claim are_good(plant, cuts, wanted)
 
   guide_has_the_parts(plant, cuts, wanted)
-  pigeonhole(steps, step => step.cut, cuts)
+  pigeonhole(Guide(plant, cuts, wanted).steps, step => step.cut, cuts)
 }
 
-proof fn suggested_cut_is_good(plant: Plant, wanted: Requirements, at: Size) {
-  spec order = suggested_order(plant, wanted)
+proof fn first_cuts_are_good(plant: Plant, cuts: [NodeId], wanted: Requirements, made: Size) {
+  require are_good(plant, cuts, wanted) and made <= cuts.size
 
-  require at < order.size
+  spec first = guide_order(plant, cuts, wanted)[..made]
+  claim are_good(plant, first, wanted)
 
+  guide_has_the_parts(plant, cuts, wanted)
+  guide_goes_on(plant, cuts, wanted, made)
+  parent_only_loses(plant, first, cuts, wanted)
+  verdicts_stay(plant, first, cuts, wanted)
+
+  // No cut is there twice, so the shorter guide has a step for each.
+  guide_has_the_parts(plant, first, wanted)
+  pigeonhole(Guide(plant, first, wanted).steps, step => step.cut, first)
+  prove every cut in first { guide_order(plant, first, wanted).has(cut) }
+  pigeonhole(
+    Guide(plant, cuts, wanted).steps[..made],
+    step => step.cut,
+    guide_order(plant, first, wanted),
+  )
+}
+
+proof fn next_cut_is_good(plant: Plant, cuts: [NodeId], wanted: Requirements, at: Size) {
+  require are_good(plant, cuts, wanted) and at < cuts.size
+
+  spec order = guide_order(plant, cuts, wanted)
   spec after = Guide(plant, order[..at + 1], wanted)
   claim Guide(plant, order[..at], wanted).parent_nodes.has(order[at])
   claim order[at] < plant.nodes.size and plant.nodes[order[at]].below is not none
   claim not after.is_parent_short and every step in after.steps { step.verdict == :cutting }
 
-  (first, all) = (order[..at + 1], with_suggestions(plant, [], wanted))
-  enough_are_suggested(plant, wanted)
-  guide_goes_on(plant, all, wanted, at)
-  guide_goes_on(plant, all, wanted, at + 1)
-  parent_only_loses(plant, first, all, wanted)
-  verdicts_stay(plant, first, all, wanted)
+  guide_goes_on(plant, cuts, wanted, at)
+  first_cuts_are_good(plant, cuts, wanted, at + 1)
+}
+
+// Cuts that are in the guide's order stay in it.
+proof fn order_is_settled(plant: Plant, cuts: [NodeId], wanted: Requirements) {
+  spec order = guide_order(plant, cuts, wanted)
+  claim guide_order(plant, order, wanted) == order
+
+  guide_has_the_parts(plant, cuts, wanted)
+  same_cuts_same_order(plant, cuts, order, wanted.is_stem_by_stem)
+  prove order == divide(plant, cuts, wanted.is_stem_by_stem).pieces.map(piece => piece.cut)
+  prove guide_order(plant, order, wanted)
+    == divide(plant, order, wanted.is_stem_by_stem).pieces.map(piece => piece.cut)
 }

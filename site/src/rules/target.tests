@@ -47,3 +47,17 @@ test "the demonstration has the steps and pots of a guide with just its cuts, on
   shown = demonstration(plant, wanted, target, target)
   expect shown.guide() == Guide(plant, shown.cuts(), wanted)
 }
+
+test "the demonstration makes the first suggested cuts, and only One stem at a time moves them" (
+  stock: Stock,
+  wanted: Requirements,
+  in_guide: InGuide,
+) {
+  plant = grow(stock).plant
+  target = target_for(plant, wanted, in_guide)
+  steps = Guide(plant, with_suggestions(plant, [], wanted), wanted).steps
+  (first, made) =
+    (steps[..target].map(step => step.cut), demonstration(plant, wanted, target, target).cuts())
+  expect made.sorted() == first.sorted()
+  expect wanted.is_stem_by_stem or made == first
+}
