@@ -47,8 +47,15 @@ class Browser:
         return self
 
     def __exit__(self, *_):
-        os.killpg(self.process.pid, signal.SIGKILL)
+        if self.process.poll() is None:
+            os.killpg(self.process.pid, signal.SIGKILL)
         self.process.communicate()
+
+    def quit(self):
+        """Closes the browser as a person would, so that it saves everything."""
+        self.session = {}
+        self.call("Browser.close")
+        self.process.wait(60)
 
     def call(self, method, **params):
         self.calls += 1

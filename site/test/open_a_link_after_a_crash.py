@@ -13,6 +13,7 @@ from chromium import Browser, serve_site
 SITE = serve_site()
 NOTE = "Mind the aerial root."
 JADE = {"stock": {"species": "jade", "age": "young", "seed": 1}}
+POTHOS = {"stock": {"species": "pothos", "age": "mature", "seed": 12}, "cuts": [{"node": 26}, {"node": 23}]}
 NOTE_FIELD = "document.querySelector('[aria-label=\"Note on cut 2\"]')"
 
 
@@ -21,11 +22,24 @@ def link_to(lesson, kind):
 
 
 def write_a_note_and_crash(profile):
+    """Returns the names of the site's databases."""
     with Browser(profile) as browser:
         browser.visit(SITE)
         browser.run(f"{NOTE_FIELD}.focus()")
         browser.call("Input.insertText", text=NOTE)
         time.sleep(2)
+        return browser.run("indexedDB.databases().then(all => all.map(it => it.name))")
+
+
+def slow_the_disk(browser, databases):
+    """Keeps these databases busy for the next page's first three seconds."""
+    script = """for (const name of %s) indexedDB.open(name).onsuccess = ({ target }) => {
+      const stores = [...target.result.objectStoreNames]
+      const store = target.result.transaction(stores, "readwrite").objectStore(stores[0])
+      const wait = () => { if (performance.now() < 3000) store.count().onsuccess = wait }
+      wait()
+    }"""
+    browser.call("Page.addScriptToEvaluateOnNewDocument", source=script % json.dumps(databases))
 
 
 def question_about(browser, link):
@@ -53,3 +67,22 @@ for button in ["Keep mine", "Open it"]:
                 assert browser.run(f"{NOTE_FIELD}.value") == NOTE
             else:
                 assert answer(browser, button) == ["Practice", "Cutting guide: Jade plant no. 1"]
+
+# However late the note comes back, either kind of link asks. The browser may have kept nothing
+# else, or an earlier lesson that's just the link's own.
+for kind, opens, is_kept in [("lesson", "the guide", False), ("practice", "the practice", True)]:
+    with tempfile.TemporaryDirectory() as profile:
+        link = link_to(POTHOS, kind)
+        if is_kept:
+            with Browser(profile) as browser:
+                assert question_about(browser, link) == [], "a first visit was asked"
+                assert browser.texts(".task h2") == ["Take 2 cuttings"]
+                browser.quit()
+
+        databases = write_a_note_and_crash(profile)
+        with Browser(profile) as browser:
+            slow_the_disk(browser, databases)
+            asked = question_about(browser, link)
+            assert asked == [f"Open {opens} for Golden pothos no. 12?"], f"on a slow disk, the page asked {asked}"
+            assert answer(browser, "Keep mine") == ["Mark the cuts", "Cutting guide: Golden pothos no. 12"]
+            assert browser.run(f"{NOTE_FIELD}.value") == NOTE
