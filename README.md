@@ -19,6 +19,8 @@ A touch that scrolls the page changes nothing, wherever it starts, and nor does 
 
 The browser keeps one plant at a time, so copy its link if you want to come back to it after growing another. Undo goes back as far as the last reload, or the last change in another tab. If what's saved can't be read, the page opens with the example.
 
+A link asks before it replaces your lesson, unless that's the example or the same as the link's. After a crash it asks a moment late, once the browser has got your lesson back.
+
 ### One stem at a time
 
 - With this requirement ticked, each stem's cuts come one after another, from its highest to its lowest. A cut belongs to the stem that its name begins with.
@@ -99,6 +101,7 @@ These are only tested.
 - After *Cut*, that cut's outcome and mistakes are inside the window, on a phone held either way and on a wide screen.
 - Practice shows its target, outcomes and figures, tells nothing of a piece before its cut, and shows a note only after its cut, on your plant. It starts over when it should, and leaves your guide, links and Undo alone.
 - A practice link opens on Practice, and shows no cut on the way, even behind its question. So does a reload on Practice, however the tab came there.
+- After the browser is killed, a link still asks, even on a slow disk. That rests on Stet's storage giving no file until it has put back what the crash took, which Stet doesn't promise, so site/test/open_a_link_after_a_crash.py checks it.
 - Saving, a crash that empties the browser's local storage, Undo, links, two tabs at once, the keyboard, touch and the fit on a phone.
 
 ## Decisions
@@ -133,6 +136,8 @@ The brief leaves these open.
 | screens/ | The four screens and their parts |
 | lesson.stet, session.stet, sharing.stet | What's saved, how it's changed and undone, and links |
 | practice.stet | The attempt that's under way, which isn't saved |
+
+The scripts in site/test/ check what a page test can't, such as a crash.
 
 A saved lesson holds a seed, and not a plant. So a change to how plants grow moves people's cuts to other stems, and the tests in growth.tests are there to catch one.
 

@@ -138,4 +138,12 @@ fn try_wipe(wipe: Wipe, is_agreed: Bool) -> Bool {
   true
 }
 
+// Waits until the lesson is the latest that was saved. After a crash that's a moment after the page
+// opens, and till then it may look like a first visit. Storage has no call for this, but it gives
+// no file, even a missing one, until it has put back what a crash took.
+pub fn catch_up() {
+  _ = await Storage.get_file("lesson")
+  @store.read_again()
+}
+
 pub fn open(shared: Lesson) { change(it => it = shared) }

@@ -58,6 +58,7 @@ pub view LinkOpener(on.open: LinkKind) {
 
     @offered = none
     kind = @arriving else return
+    await session.catch_up()
     @offered = decode(router.fragment()[kind.prefix.size..])
     if @offered is none {
       toasts.show("That link is damaged, so nothing was opened.", kind: :error)
