@@ -100,7 +100,7 @@ These are only tested.
 - *One stem at a time* changes no suggestion and no target. Each screen and the paper show its order, the guide has its sentence, and it's saved, linked and undone.
 - After *Cut*, that cut's outcome and mistakes are inside the window, on a phone held either way and on a wide screen.
 - Practice shows its target, outcomes and figures, tells nothing of a piece before its cut, and shows a note only after its cut, on your plant. It starts over when it should, and leaves your guide, links and Undo alone.
-- A practice link opens on Practice, and shows no cut on the way, even behind its question. So does a reload on Practice, however the tab came there.
+- A practice link opens on Practice, and shows no cut on the way, even behind its question. A reload on Practice stays there and shows none either, however the tab came to it.
 - After the browser is killed, a link still asks, even on a slow disk. That rests on Stet's storage giving no file until it has put back what the crash took, which Stet doesn't promise, so site/test/open_a_link_after_a_crash.py checks it.
 - Saving, a crash that empties the browser's local storage, Undo, links, two tabs at once, the keyboard, touch and the fit on a phone.
 

@@ -1,5 +1,7 @@
 # Reviews
 
+Bugs 1 to 4 below have since been fixed, and the owner has answered the three questions. README.md says what holds today.
+
 ## 2027-01-08, at e02c773
 
 Two small bugs. No count, verdict, pot, warning or printed guide was wrong, and neither bug loses a note.
