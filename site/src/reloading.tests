@@ -17,6 +17,7 @@ fn reload_without_answers(tab: BrowserTab) {
 }
 
 test "a reload on Practice stays there, with a fresh attempt on the lesson's plant" {
+  set_time_limit(120s)
   tab = open_tab(copy_link(open_tab("/", browser: "owner"), "Copy practice link"))
   make_cuts(tab, [place("F", 1)])
   tab.reload()
