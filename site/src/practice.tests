@@ -1,14 +1,13 @@
 import test_tabs { BrowserTab, becomes_true, css, open_tab }
 import ./example { example_lesson }
 import ./lesson { Cut, Lesson }
-import ./opening { open_lesson }
-import ./practicing { grade, heading, make_cuts, place, said, standing_nodes }
+import ./test_helpers/screens { cut_count, open_lesson, place }
+import ./test_helpers/trainee { grade, heading, make_cuts, open_practice, said, standing_nodes }
 
 with test_tabs
 
 fn after_one_cut() -> BrowserTab {
-  tab = open_tab("/")
-  tab.click("Practice")
+  tab = open_practice()
   make_cuts(tab, [place("F", 1)])
   tab
 }
@@ -134,7 +133,7 @@ test "another plant's target comes from what would be suggested on it" {
     seed = plant_name(tab).cut_last(' ').1?.to_int() else panic("the plant has no number")
     owner = open_lesson(Lesson { stock: Stock { ..lesson.stock, seed } }, browser: "{seed}")
     owner.click("Suggest cuts")
-    expect heading(tab) == "Take {owner.count(css(".cuts .step"))} cuttings"
+    expect heading(tab) == "Take {cut_count(owner)} cuttings"
     targets.add(heading(tab))
   }
 
@@ -165,6 +164,6 @@ test "practicing leaves Undo and Redo as they were" {
 
   for (button, cuts) in [("Redo", 3), ("Undo", 4), ("Undo", 5)] {
     tab.click(button)
-    expect tab.count(css(".cuts .step")) == cuts
+    expect cut_count(tab) == cuts
   }
 }

@@ -1,16 +1,10 @@
 // Which screen the page opens on, when it's loaded again.
 import test_tabs { BrowserTab, css, open_tab }
-import ./practicing { heading, make_cuts, place, said, standing_nodes }
+import ./test_helpers/links { copy_link }
+import ./test_helpers/screens { cut_count, place, screen_of }
+import ./test_helpers/trainee { heading, make_cuts, said, standing_nodes }
 
 with test_tabs
-
-fn screen_of(tab: BrowserTab) -> Text { tab.texts(css("[role=tab][aria-selected=true]")).join("") }
-
-fn copy_link(tab: BrowserTab, button: Str) -> Text {
-  tab.click("Cutting guide")
-  tab.click(button)
-  "/#{tab.copied()?.cut('#').1 else panic("no link was copied")}"
-}
 
 fn reload_without_answers(tab: BrowserTab) {
   always(() => tab.texts(css(".cut-mark, .step, .note, textarea")).is_empty(), () => tab.reload())
@@ -31,7 +25,7 @@ test "a reload on Practice stays there, with a fresh attempt on the lesson's pla
   tab.click("Mark the cuts")
   tab.click("Remove cut 2")
   tab.reload()
-  expect screen_of(tab) == "Mark the cuts" and tab.count(css(".cuts .step")) == 4
+  expect screen_of(tab) == "Mark the cuts" and cut_count(tab) == 4
 
   tab.click("Practice")
   reload_without_answers(tab)

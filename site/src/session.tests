@@ -1,10 +1,8 @@
 import test_tabs { BrowserTab, css, open_tab }
 import ./lesson { Cut }
-import ./opening { open_lesson }
+import ./test_helpers/screens { cut_count, note, open_lesson }
 
 with test_tabs
-
-fn cut_count(tab: BrowserTab) -> Int { tab.count(css(".cuts .step")) }
 
 test "cuts, notes and requirements outlast a reload" {
   tab = open_tab("/")
@@ -13,7 +11,7 @@ test "cuts, notes and requirements outlast a reload" {
   tab.type("Cuttings to a pot", "5")
   tab.reload()
   expect cut_count(tab) == 4
-  expect tab.value("Note on cut 2") == "Für später <b>🌱</b>"
+  expect note(tab, 2) == "Für später <b>🌱</b>"
   expect tab.value("Cuttings to a pot") == "5"
 }
 
@@ -23,7 +21,7 @@ test "a note outlasts a crash of the browser" {
   tab.type("Note on cut 2", "Mind the aerial root.")
   for key in tab.stored_keys(:local) { tab.store(:local, key, none, is_heard: false) }
   tab.reload()
-  expect tab.value("Note on cut 2") == "Mind the aerial root."
+  expect note(tab, 2) == "Mind the aerial root."
 }
 
 test "a lesson that an earlier version saved is opened, and can be changed" {
@@ -34,10 +32,10 @@ test "a lesson that an earlier version saved is opened, and can be changed" {
     `{"stock":{"species":"jade","age":"young","seed":1},"cuts":[{"node":5,"note":"Let it dry."}]}`,
   )
   tab.reload()
-  expect tab.value("Note on cut 1") == "Let it dry."
+  expect note(tab, 1) == "Let it dry."
   tab.type("Cuttings to a pot", "5")
   tab.reload()
-  expect (tab.value("Note on cut 1"), tab.value("Cuttings to a pot")) == ("Let it dry.", "5")
+  expect (note(tab, 1), tab.value("Cuttings to a pot")) == ("Let it dry.", "5")
 }
 
 test "one click on Grow another doesn't lose the notes" {
@@ -45,7 +43,7 @@ test "one click on Grow another doesn't lose the notes" {
   tab.click("Grow another")
   tab.reload()
   expect cut_count(tab) == 5
-  expect tab.value("Note on cut 5") == "The usual mistake: a pretty leaf, but only one node."
+  expect note(tab, 5) == "The usual mistake: a pretty leaf, but only one node."
 }
 
 // It finds the controls on the page, so that one that's added later is tried too.
@@ -71,7 +69,7 @@ test "Undo brings back a cut with its note, and Redo removes it again" {
   tab.click("Remove cut 5")
   expect tab.is_visible("That cut had a note. Undo brings both back.")
   tab.press("ctrl+z")
-  expect tab.value("Note on cut 5") == "The usual mistake: a pretty leaf, but only one node."
+  expect note(tab, 5) == "The usual mistake: a pretty leaf, but only one node."
   tab.click("Redo")
   expect cut_count(tab) == 4 and tab.is_disabled("Redo")
 }
@@ -86,9 +84,9 @@ test "each note's typing, and each slider's move, is one step to undo" {
   expect (tab.value("Nodes a cutting needs"), tab.value("Cuttings to a pot")) == ("2", "5")
   tab.click("Undo")
   tab.click("Undo")
-  expect (tab.value("Note on cut 2"), tab.value("Note on cut 3")) == ("Leggy", "")
+  expect (note(tab, 2), note(tab, 3)) == ("Leggy", "")
   tab.click("Undo")
-  expect tab.value("Note on cut 2") == "" and tab.is_disabled("Undo")
+  expect note(tab, 2) == "" and tab.is_disabled("Undo")
 }
 
 test "two tabs share a lesson, and neither can undo the other's work" {
@@ -97,9 +95,9 @@ test "two tabs share a lesson, and neither can undo the other's work" {
   second.click("Remove cut 3")
   expect cut_count(first) == 4 and first.is_disabled("Undo")
   first.type("Note on cut 2", "Half a thought")
-  expect cut_count(second) == 4 and second.value("Note on cut 2") == "Half a thought"
+  expect cut_count(second) == 4 and note(second, 2) == "Half a thought"
   first.click("Undo")
-  expect cut_count(first) == 4 and first.value("Note on cut 2") == "Half a tho"
+  expect cut_count(first) == 4 and note(first, 2) == "Half a tho"
 }
 
 test "a saved lesson that asks for no nodes isn't used" {

@@ -1,6 +1,10 @@
 import test_tabs { css, open_blank_tab, open_tab }
-import ./opening { open_lesson }
-import ./practicing { heading, make_cuts, place, said, standing_nodes, young_jade }
+import ./test_helpers/links { copy_link, link_to }
+import ./test_helpers/samples { young_jade }
+import ./test_helpers/screens { cut_count, note, place }
+import ./test_helpers/trainee {
+  heading, make_cuts, open_practice, said, show_a_way, standing_nodes,
+}
 
 fn link_to_jade() -> Text {
   tab = open_tab("/", browser: "owner")
@@ -8,10 +12,7 @@ fn link_to_jade() -> Text {
   tab.click("Drop my notes")
   tab.press_in("Stem A, between nodes 1 and 2", "enter")
   tab.type("Note on cut 1", "Dry it 2–3 days & don't water #1 🌱")
-  tab.click("Cutting guide")
-  tab.click("Copy link")
-  link = tab.copied() else panic("nothing was copied")
-  "/#{link.cut('#').1 else panic("the link has no lesson")}"
+  copy_link(tab, "Copy link")
 }
 
 test "any lesson survives being put in a link" (shared: Lesson) {
@@ -21,10 +22,10 @@ test "any lesson survives being put in a link" (shared: Lesson) {
 test "a link opens in another browser, and a reload doesn't open it again" with test_tabs {
   tab = open_tab(link_to_jade())
   expect tab.count(css(".stage .species-jade")) == 1
-  expect tab.value("Note on cut 1") == "Dry it 2–3 days & don't water #1 🌱"
+  expect note(tab, 1) == "Dry it 2–3 days & don't water #1 🌱"
   tab.type("Note on cut 1", "Mine now")
   tab.reload()
-  expect tab.value("Note on cut 1") == "Mine now" and not tab.is_visible("Keep mine")
+  expect note(tab, 1) == "Mine now" and not tab.is_visible("Keep mine")
 }
 
 test "a link asks before it replaces someone's work" with test_tabs {
@@ -33,7 +34,7 @@ test "a link asks before it replaces someone's work" with test_tabs {
   tab.click("Remove cut 2")
   tab.visit(link_to_jade())
   tab.click(answer)
-  expect tab.count(css(".cuts .step")) == cuts
+  expect cut_count(tab) == cuts
 }
 
 test "a link that's opened during a rehearsal is rehearsed from its first cut" with test_tabs {
@@ -47,7 +48,7 @@ test "a link that's opened during a rehearsal is rehearsed from its first cut" w
 test "a link that's been cut short changes nothing" with test_tabs {
   tab = open_tab(link_to_jade().first_bytes(60))
   expect tab.is_visible("That link is damaged, so nothing was opened.")
-  expect tab.count(css(".cuts .step")) == 5
+  expect cut_count(tab) == 5
 }
 
 // This was copied from the first version of the page. Links like it are in people's hands, so don't
@@ -75,17 +76,9 @@ test "an old link still gives the guide that was printed with it" with test_tabs
   ]
 }
 
-fn link_to(shared: Lesson, button: Str = "Copy practice link") -> Text {
-  tab = open_lesson(shared, browser: "owner")
-  tab.click("Cutting guide")
-  tab.click(button)
-  link = tab.copied() else panic("nothing was copied")
-  "/#{link.cut('#').1 else panic("the link has no lesson")}"
-}
-
 test "on a first visit, a practice link opens on Practice, and a reload doesn't open it again"
     with test_tabs {
-  tab = open_tab(link_to(young_jade))
+  tab = open_tab(link_to(young_jade, "Copy practice link"))
   expect heading(tab) == "Take 4 cuttings" and standing_nodes(tab) == 18
   expect tab.count(css(".practice .species-jade")) == 1
   tab.click("Mark the cuts")
@@ -102,7 +95,7 @@ test "a practice link asks first, and declining keeps the lesson, the screen and
   if screen == "Rehearse" { tab.click("Make cut 1") }
   if screen == "Practice" { make_cuts(tab, [place("F", 1)]) }
 
-  (before, link) = (tab.screen(), link_to(young_jade))
+  (before, link) = (tab.screen(), link_to(young_jade, "Copy practice link"))
   tab.visit(link)
   expect tab.is_visible("Open the practice for Jade plant no. 2?")
   tab.click("Keep mine")
@@ -117,7 +110,7 @@ test "a practice link never shows the cuts, even in a browser that has an earlie
     with test_tabs {
   var revised = example_lesson()
   revised.wanted.per_pot = 5
-  link = link_to(revised)
+  link = link_to(revised, "Copy practice link")
   tab = open_blank_tab()
   is_asked = each(false, true)
   if is_asked {
@@ -145,28 +138,24 @@ test "a link starts an attempt over if its cuts differ, and not for their order 
   is_same = each(true, false)
   if not is_same { shared.remove_cut(14) }
 
-  tab = open_tab("/")
-  tab.click("Practice")
+  tab = open_practice()
   make_cuts(tab, [place("F", 1)])
   tab.visit(link_to(shared, each("Copy link", "Copy practice link")))
   expect heading(tab) == "Take 4 cuttings" and said(tab).size == Int(is_same)
 }
 
 test "a practice link that's been cut short changes nothing" with test_tabs {
-  tab = open_tab(link_to(young_jade).first_bytes(60))
+  tab = open_tab(link_to(young_jade, "Copy practice link").first_bytes(60))
   expect tab.is_visible("That link is damaged, so nothing was opened.")
-  expect tab.texts(css(".cuts .step")).size == 5
+  expect cut_count(tab) == 5
 }
 
 test "a link to a smaller plant can open, unasked, in an attempt or a demonstration"
     with test_tabs {
-  tab = open_tab("/")
-  tab.click("Practice")
+  tab = open_practice()
   make_cuts(tab, [place("B", 5)])
   tab.press_in(place("C", 5), "enter")
-  if each(false, true) {
-    for button in ["Finish", "Show me a way", "Make cut 1"] { tab.click(button) }
-  }
+  if each(false, true) { show_a_way(tab, cuts: 1) }
 
   tab.visit(link_to(young_jade, "Copy link"))
   expect heading(tab) == "Take 4 cuttings" and standing_nodes(tab) == 18 and said(tab) == []

@@ -2,9 +2,12 @@
 import test_tabs { BrowserTab, css, open_tab }
 import ./growing/species { Stock }
 import ./lesson { Cut, Lesson }
-import ./opening { open_lesson }
-import ./practicing { figures, grade, heading, make_cuts, place, said }
 import ./rules/requirements { Requirements }
+import ./test_helpers/links { copy_link }
+import ./test_helpers/screens {
+  clear_cuts, cut_names, figures, note, open_lesson, outcomes, place, step_through,
+}
+import ./test_helpers/trainee { grade, heading, make_cuts, said, show_a_way }
 
 with test_tabs
 
@@ -26,10 +29,6 @@ fn open_ticked() -> BrowserTab {
   tab
 }
 
-fn order(tab: BrowserTab) -> List<Text> { tab.texts(css(".step h3")) }
-
-fn outcomes(tab: BrowserTab) -> List<Text> { tab.texts(css(".outcome")) }
-
 fn has_sentence(tab: BrowserTab) -> Bool {
   tab.click("Cutting guide")
   is_there = tab.is_visible(sentence)
@@ -39,10 +38,10 @@ fn has_sentence(tab: BrowserTab) -> Bool {
 
 test "ticking it renumbers the cuts and refills the pots, and Undo takes that back" {
   tab = open_tab("/")
-  expect not tab.is_checked(box) and order(tab) == usual and not has_sentence(tab)
+  expect not tab.is_checked(box) and cut_names(tab) == usual and not has_sentence(tab)
 
   tab.click(box)
-  expect order(tab) == by_stem and has_sentence(tab)
+  expect cut_names(tab) == by_stem and has_sentence(tab)
   expect outcomes(tab) == [
     "2 nodes, 2 leaves. Could root. Pot 1.",
     "2 nodes, 2 leaves. Could root. Pot 1.",
@@ -50,13 +49,13 @@ test "ticking it renumbers the cuts and refills the pots, and Undo takes that ba
     "2 nodes, 2 leaves. Could root. Pot 1.",
     "3 nodes, 3 leaves. Could root. Pot 2.",
   ]
-  expect tab.value("Note on cut 3") == "The usual mistake: a pretty leaf, but only one node."
-  expect tab.value("Note on cut 5").starts_with("This vine is getting leggy.")
+  expect note(tab, 3) == "The usual mistake: a pretty leaf, but only one node."
+  expect note(tab, 5).starts_with("This vine is getting leggy.")
   expect tab.texts(css(".cut-mark.fate-waste")) == ["3"]
   expect figures(tab) == ["4", "2", "1", "20 of 30"]
 
   tab.click("Undo")
-  expect not tab.is_checked(box) and order(tab) == usual and not has_sentence(tab)
+  expect not tab.is_checked(box) and cut_names(tab) == usual and not has_sentence(tab)
   expect tab.texts(css(".cut-mark.fate-waste")) == ["5"]
 }
 
@@ -64,7 +63,7 @@ test "the first screen, the rehearsal, the guide and the paper all finish each s
   set_time_limit(120s)
   tab = open_tab("/")
   for name in [place("B", 4), place("C", 5)] { tab.press_in(name, "enter") }
-  expect order(tab) == [place("B", 5), place("C", 5), place("B", 4), place("C", 4)] + usual[2..]
+  expect cut_names(tab) == [place("B", 5), place("C", 5), place("B", 4), place("C", 4)] + usual[2..]
 
   tab.click(box)
   names = [place("B", 5), place("B", 4), place("C", 5), place("C", 4)] + by_stem[2..]
@@ -77,18 +76,18 @@ test "the first screen, the rehearsal, the guide and the paper all finish each s
     "2 nodes, 2 leaves. Could root. Pot 1.",
     "3 nodes, 3 leaves. Could root. Pot 2.",
   ]
-  expect order(tab) == names and outcomes(tab) == pieces
+  expect cut_names(tab) == names and outcomes(tab) == pieces
 
   tab.click("Rehearse")
   for at, name in names {
-    expect order(tab) == [name] and outcomes(tab) == [pieces[at]]
+    expect cut_names(tab) == [name] and outcomes(tab) == [pieces[at]]
     tab.click("Make cut {at + 1}")
   }
 
   tab.click("Cutting guide")
   for is_printing in [false, true] {
     tab.set_printing(is_printing)
-    expect order(tab) == names and outcomes(tab) == pieces
+    expect cut_names(tab) == names and outcomes(tab) == pieces
     expect tab.texts(css(".cut-mark.fate-waste")) == ["3", "4", "5"]
     expect tab.bounding_box(css("p", text: sentence)).y
       < tab.bounding_box(css(".printout .steps")).y
@@ -98,7 +97,7 @@ test "the first screen, the rehearsal, the guide and the paper all finish each s
 test "stem A is first, though its cut is the lowest" {
   tab = open_ticked()
   tab.press_in("Stem A, just above the soil", "enter")
-  expect order(tab) == ["Stem A, just above the soil"] + by_stem
+  expect cut_names(tab) == ["Stem A, just above the soil"] + by_stem
   expect outcomes(tab)[0] == "4 nodes, 4 leaves. Could root. Pot 1."
   expect outcomes(tab).map(outcome => outcome.cut_text("Pot ").1 else "waste")
     == ["1.", "1.", "1.", "waste", "2.", "2."]
@@ -107,22 +106,22 @@ test "stem A is first, though its cut is the lowest" {
 test "the cut where H leaves D is one of H's" {
   tab = open_ticked()
   tab.press_in("Stem H, where it leaves stem D", "enter")
-  expect order(tab) == by_stem + ["Stem H, where it leaves stem D"]
+  expect cut_names(tab) == by_stem + ["Stem H, where it leaves stem D"]
   expect tab.texts(css(".step-number")).last() == "6"
 }
 
 test "a stem waits for a side shoot that its cut would take off" {
   tab = open_ticked()
   tab.press_in(place("B", 1), "enter")
-  expect order(tab)
+  expect cut_names(tab)
     == [place("C", 4), place("D", 2), place("F", 1), place("B", 5), place("B", 1), place("G", 1)]
 }
 
 test "Suggest cuts picks the same cuts either way" {
   (ticked, unticked) = (open_ticked(), open_tab("/", browser: "other"))
   for tab in [ticked, unticked] { tab.click("Suggest cuts") }
-  expect order(ticked).size > 5 and order(ticked) != order(unticked)
-  expect order(ticked).sorted() == order(unticked).sorted()
+  expect cut_names(ticked).size > 5 and cut_names(ticked) != cut_names(unticked)
+  expect cut_names(ticked).sorted() == cut_names(unticked).sorted()
 }
 
 test "each tick is one step to undo, apart from a slider's, and by the keyboard too" {
@@ -141,20 +140,17 @@ test "each tick is one step to undo, apart from a slider's, and by the keyboard 
 test "it stays ticked after a reload, and for a new plant" {
   tab = open_ticked()
   tab.reload()
-  expect tab.is_checked(box) and order(tab) == by_stem
+  expect tab.is_checked(box) and cut_names(tab) == by_stem
   tab.click("Grow another")
   tab.click("Drop my notes")
-  expect tab.is_checked(box) and order(tab) == []
+  expect tab.is_checked(box) and cut_names(tab) == []
 }
 
 test "it's ticked in another browser that opens either link" {
-  owner = open_ticked()
-  owner.click("Cutting guide")
-  owner.click(each("Copy link", "Copy practice link"))
-  link = owner.copied()?.cut('#').1 else panic("no link was copied")
-  staff = open_tab("/#{link}", browser: "staff")
+  link = copy_link(open_ticked(), each("Copy link", "Copy practice link"))
+  staff = open_tab(link, browser: "staff")
   staff.click("Mark the cuts")
-  expect staff.is_checked(box) and order(staff) == by_stem
+  expect staff.is_checked(box) and cut_names(staff) == by_stem
 }
 
 // This was copied from the example before there was a box, so don't make it afresh.
@@ -172,7 +168,7 @@ test "an older link opens unticked, with its old numbers, even over a lesson tha
   if is_asked { _ = open_ticked() }
   tab = open_tab(old_link)
   if is_asked { tab.click("Open it") }
-  expect not tab.is_checked(box) and order(tab) == usual
+  expect not tab.is_checked(box) and cut_names(tab) == usual
 }
 
 test "an older saved lesson opens unticked" {
@@ -183,7 +179,7 @@ test "an older saved lesson opens unticked" {
     `{"stock":{"species":"pothos","age":"mature","seed":12},"wanted":{"per_pot":5},"cuts":[{"node":14},{"node":17}]}`,
   )
   tab.reload()
-  expect not tab.is_checked(box) and order(tab) == [place("F", 1), place("D", 2)]
+  expect not tab.is_checked(box) and cut_names(tab) == [place("F", 1), place("D", 2)]
 }
 
 test "a rehearsal starts over if another tab's tick changes the order, so that no cut is skipped" {
@@ -191,7 +187,7 @@ test "a rehearsal starts over if another tab's tick changes the order, so that n
   is_reordered = each(true, false)
   if not is_reordered { owner.click("Remove cut 5") }
   staff.click("Rehearse")
-  for number in 1..=3 { staff.click("Make cut {number}") }
+  step_through(staff, 3)
   owner.click(box)
   expect staff.is_visible(if is_reordered { "Cut 1 of 5" } else { "Cut 4 of 4" })
 }
@@ -207,27 +203,26 @@ test "Practice has the same target, and Show me a way follows the order" {
   (is_ticked, last) = each((false, place("J", 1)), (true, place("F", 1)))
   tab = practice_sparing_18(is_ticked)
   expect heading(tab) == "Take 4 cuttings"
-  for button in ["Finish", "Show me a way"] { tab.click(button) }
-  for number in 1..=4 { tab.click("Make cut {number}") }
-  expect order(tab).reversed() == [place("B", 5), place("B", 4), place("C", 4), last]
+  show_a_way(tab, cuts: 4)
+  expect cut_names(tab).reversed() == [place("B", 5), place("B", 4), place("C", 4), last]
   expect tab.is_visible("That meets the target, with no mistake.")
 }
 
 // Returns each cut's name and outcome, which have to be the same in the guide and in Show me a way.
 fn guide_and_demonstration(tab: BrowserTab) -> (List<Text>, List<Text>) {
-  (names, pieces) = (order(tab), outcomes(tab))
+  (names, pieces) = (cut_names(tab), outcomes(tab))
   tab.click("Practice")
   expect heading(tab) == "Take {names.size} cuttings"
-  for button in ["Finish", "Show me a way"] { tab.click(button) }
-  for number in 1..=names.size { tab.click("Make cut {number}") }
-  expect order(tab).reversed() == names and outcomes(tab).reversed() == pieces
+  show_a_way(tab, cuts: names.size)
+  expect cut_names(tab).reversed() == names and outcomes(tab).reversed() == pieces
   (names, pieces)
 }
 
 test "in Show me a way, a stem doesn't wait for a cut that's never made" {
   set_time_limit(120s)
   tab = open_ticked()
-  for button in ["Clear", "Drop my notes", "Suggest cuts", "Remove cut 8"] { tab.click(button) }
+  clear_cuts(tab)
+  for button in ["Suggest cuts", "Remove cut 8"] { tab.click(button) }
   (names, pieces) = guide_and_demonstration(tab)
   expect names == [
     place("B", 5), place("B", 4), place("B", 2), place("C", 4), place("F", 1), place("G", 2),
@@ -254,7 +249,8 @@ test "staff still cut in any order, and changing stems is no mistake" {
   names = [place("F", 1), place("B", 5), place("C", 4), place("B", 4)]
   make_cuts(tab, names)
   tab.click("Finish")
-  expect order(tab).reversed() == names and tab.texts(css(".step-number")) == ["4", "3", "2", "1"]
+  expect cut_names(tab).reversed() == names
+    and tab.texts(css(".step-number")) == ["4", "3", "2", "1"]
   expect grade(tab) == "Passed"
 }
 
@@ -278,7 +274,7 @@ test "on the largest plant, cut at every node, the guide visits each of its 16 s
   })
 
   tab.click("Cutting guide")
-  stems = order(tab).map(name => "{name.cut(',').0}")
+  stems = cut_names(tab).map(name => "{name.cut(',').0}")
   expect stems.size == 50 and Set.of(stems).size == 16
   var moves = 0
   for at in 1..50 { moves += Int(stems[at] != stems[at - 1]) }

@@ -1,6 +1,7 @@
 // What a finger does on a phone. One that scrolls the page changes nothing.
 import test_tabs { BrowserTab, css, open_blank_tab }
-import ./practicing { figures, make_cuts, place }
+import ./test_helpers/screens { figures, note, place }
+import ./test_helpers/trainee { make_cuts }
 
 with test_tabs
 
@@ -156,9 +157,9 @@ test "a swipe from a slider doesn't split a note's typing into two steps" {
   tab.type("Note on cut 2", "L")
   expect touch(tab, per_pot, 0.75, up)
   tab.press("e")
-  expect tab.value("Note on cut 2") == "Le"
+  expect note(tab, 2) == "Le"
   tab.tap("Undo")
-  expect tab.value("Note on cut 2") == "" and tab.is_disabled("Undo")
+  expect note(tab, 2) == "" and tab.is_disabled("Undo")
 }
 
 test "the figures follow a drag, and each drag is one step, even a short one or one that's cut off" {

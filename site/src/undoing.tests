@@ -1,6 +1,7 @@
 // Undo and Redo by the keyboard, which a browser would otherwise do in its own way inside a note.
 import random
 import test_tabs { BrowserTab, css, open_tab }
+import ./test_helpers/screens { note, notes }
 
 with test_tabs
 
@@ -12,8 +13,6 @@ fn open_in_chromium() -> BrowserTab {
   _ = tab.bounding_box("Undo")
   tab
 }
-
-fn note(tab: BrowserTab, number: Int) -> Text { tab.value("Note on cut {number}") }
 
 test "Ctrl+Z in a note doesn't undo again what the button has undone" {
   set_time_limit(120s)
@@ -45,8 +44,7 @@ test "Ctrl+Z in a note takes back the latest note first, even after the buttons"
 
 // All of the lesson that shows on the first screen.
 fn lesson_shown(tab: BrowserTab) -> List<Text> {
-  notes = List.filled_by(tab.count(css(".cuts .step")), at => note(tab, at + 1))
-  notes + tab.texts(css(".cuts h3, .requirements b"))
+  notes(tab) + tab.texts(css(".cuts h3, .requirements b"))
 }
 
 type Edit = write | erase | toggle_cut | slide

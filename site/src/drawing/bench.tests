@@ -1,9 +1,8 @@
 import ../growing/growth { grow }
 import ../growing/species { Stock }
 import ../rules/requirements { Requirements }
-import ./checks { is_all_in_view }
-
-type AnyNode = Size where it < 50
+import ../test_helpers/pictures { is_all_in_view }
+import ../test_helpers/samples { AnyNode }
 
 test "a piece goes to its own pot or to the compost, and stays in view" (
   stock: Stock,

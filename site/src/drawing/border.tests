@@ -1,7 +1,7 @@
 import test_tabs { BoundingBox, css, open_tab }
 import ../growing/species { Stock }
 import ../lesson { Lesson }
-import ../opening { open_lesson }
+import ../test_helpers/screens { open_lesson }
 
 with test_tabs
 

@@ -3,11 +3,10 @@ import ../growing/species { Age, Stock }
 import ../growing/specimen { shoot_names }
 import ../rules/guide { Guide }
 import ../rules/requirements { Requirements }
+import ../test_helpers/samples { AnyNode }
 import ./bench { after_cuts }
 import ./scene { pulled_apart }
 import ./spacing { max_labels }
-
-type AnyNode = Size where it < 50
 
 // The claims would let a label go anywhere that's free. This is about two nodes' length of stem.
 const nearby = 160.0

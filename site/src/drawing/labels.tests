@@ -3,7 +3,7 @@ import test_tabs { BoundingBox, BrowserTab, css }
 import ../growing/growth { grow }
 import ../growing/species { Stock }
 import ../lesson { Cut, Lesson }
-import ../opening { open_lesson }
+import ../test_helpers/screens { open_lesson }
 import ./labeling { letter_shape, number_shape }
 import ./scene
 

@@ -1,7 +1,7 @@
 import ../growing/growth { grow }
 import ../growing/species { Stock }
 import ../rules/requirements { Requirements }
-import ./checks { is_all_in_view }
+import ../test_helpers/pictures { is_all_in_view }
 
 test "a whole plant fits in the picture" (stock: Stock) {
   specimen = grow(stock)

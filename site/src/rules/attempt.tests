@@ -1,6 +1,6 @@
+import ../test_helpers/samples { Reach, SmallId, forked_plant, plant_from }
 import ./plant { LeafCount }
 import ./requirements { Tally }
-import ./samples { Reach, SmallId, forked_plant, plant_from }
 
 const wanted = Requirements { min_nodes: 2, min_leaves: 2, parent_leaves: 5, per_pot: 1 }
 

@@ -1,5 +1,5 @@
+import ../test_helpers/samples { Reach, SmallId, forked_plant, plant_from }
 import ./plant { LeafCount }
-import ./samples { Reach, SmallId, forked_plant, plant_from }
 
 test "with no cuts, the parent is the whole plant" {
   expect divide(forked_plant(), []) == Division { pieces: [], parent: [0, 1, 2, 3, 4, 5, 6, 7, 8] }

@@ -1,4 +1,4 @@
-import ./samples { forked_plant }
+import ../test_helpers/samples { forked_plant }
 
 const wanted = Requirements { min_nodes: 2, min_leaves: 2, parent_leaves: 3, per_pot: 2 }
 

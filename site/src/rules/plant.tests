@@ -1,4 +1,4 @@
-import ./samples { forked_plant }
+import ../test_helpers/samples { forked_plant }
 
 test "a plant counts its leaves" {
   expect forked_plant().leaf_count() == 11

@@ -1,9 +1,9 @@
 import ../growing/growth { grow }
 import ../growing/species { Stock }
 import ../growing/specimen { Specimen }
+import ../test_helpers/samples { AnyNode, forked_plant }
 import ./guide { Guide, Step }
 import ./requirements { Requirements }
-import ./samples { forked_plant }
 import ./suggestion { with_suggestions }
 import ./target { target_for }
 
@@ -65,8 +65,6 @@ fn model_order(grown: Specimen, cuts: [NodeId]) -> List<NodeId> {
 
   made
 }
-
-type AnyNode = Size where it < 50
 
 test "any grown plant is cut in the order that a plain model gives" (
   stock: Stock,

@@ -1,5 +1,5 @@
+import ../test_helpers/samples { Reach, SmallId, forked_plant, plant_from }
 import ./plant { LeafCount }
-import ./samples { Reach, SmallId, forked_plant, plant_from }
 
 test "cuttings are taken from the tips until the parent can spare no more" {
   expect with_suggestions(forked_plant(), [], Requirements { parent_leaves: 9 }).is_empty()

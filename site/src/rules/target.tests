@@ -1,6 +1,6 @@
 import ../growing/growth { grow }
 import ../growing/species { Stock }
-import ./samples { forked_plant }
+import ../test_helpers/samples { forked_plant }
 
 test "the target is the smaller of the guide's and the suggested, unless the guide has none" {
   wanted = Requirements { parent_leaves: 0 }

@@ -3,6 +3,7 @@ import ../example { example_lesson }
 import ../growing/growth { grow }
 import ../growing/species { Species, Stock }
 import ../growing/specimen { Specimen }
+import ../test_helpers/screens { clear_cuts, cut_names, figures }
 
 with test_tabs
 
@@ -27,12 +28,11 @@ fn point_low_on(tab: BrowserTab, grown: Specimen, id: NodeId) {
 test "a click just above a fork cuts the stem that was clicked" {
   tab = open_tab("/")
   tab.set_reduced_motion(true)
-  tab.click("Clear")
-  tab.click("Drop my notes")
+  clear_cuts(tab)
   point_low_on(tab, grow(example_lesson().stock), 10)
   tab.pointer_down()
   tab.pointer_up()
-  expect tab.texts(css(".cuts .step h3")) == ["Stem B, between nodes 2 and 3"]
+  expect cut_names(tab) == ["Stem B, between nodes 2 and 3"]
 }
 
 test "the pointer finds the stem that it's on, for every stem of every species" {
@@ -40,8 +40,7 @@ test "the pointer finds the stem that it's on, for every stem of every species" 
   grown = grow(Stock { ..example_lesson().stock, species: each(Species.all) })
   tab = open_tab("/")
   tab.set_reduced_motion(true)
-  tab.click("Clear")
-  tab.click("Drop my notes")
+  clear_cuts(tab)
   tab.type("Species", grown.species.label)
   for id in grown.plant.ids() {
     point_low_on(tab, grown, id)
@@ -61,7 +60,7 @@ test "a double click on a stem cuts it and doesn't zoom, and one on the backgrou
   tab.double_click("Stem A, just above the soil")
   wait(1s)
   expect tab.bounding_box(picture) == whole
-  expect tab.texts(css(".summary dd")) == ["5", "2", "1", "16 of 30"]
+  expect figures(tab) == ["5", "2", "1", "16 of 30"]
   expect (tab.count(css(".stage .cut-mark")), tab.count(css(".stage .fate-parent .node")))
     == (6, 18)
   expect not tab.is_visible(role(:alert))
@@ -195,7 +194,7 @@ test "a tap cuts a stem, but a drag to move the zoomed picture doesn't" {
 
 test "each number is drawn on the stem that the list names" {
   tab = open_tab("/")
-  places = tab.texts(css(".cuts .step h3"))
+  places = cut_names(tab)
   lines = tab.bounding_boxes(css(".stage .cut-line"))
   expect places.size == 5
   for at, place in places {

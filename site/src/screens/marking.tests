@@ -1,23 +1,21 @@
 import test_tabs { BrowserTab, css, open_tab, role }
 import ../growing/species { Stock }
 import ../lesson { Lesson }
-import ../opening { open_lesson }
+import ../test_helpers/samples { young_jade }
+import ../test_helpers/screens { clear_cuts, cut_names, figures, note, open_lesson, outcomes }
 
 with test_tabs
 
-// These are the cuttings, the pots, the waste and the parent's leaves.
-fn figures(tab: BrowserTab) -> List<Text> { tab.texts(css(".summary dd")) }
-
 test "the example's pieces are listed from the tips inward, and added up" {
   tab = open_tab("/")
-  expect tab.texts(css(".step h3")) == [
+  expect cut_names(tab) == [
     "Stem B, between nodes 5 and 6",
     "Stem C, between nodes 4 and 5",
     "Stem F, between nodes 1 and 2",
     "Stem G, between nodes 1 and 2",
     "Stem D, between nodes 2 and 3",
   ]
-  expect tab.texts(css(".outcome")) == [
+  expect outcomes(tab) == [
     "2 nodes, 2 leaves. Could root. Pot 1.",
     "2 nodes, 2 leaves. Could root. Pot 1.",
     "2 nodes, 2 leaves. Could root. Pot 1.",
@@ -39,9 +37,9 @@ test "the pieces are judged again when a requirement changes" {
   expect figures(tab) == ["4", "4", "1", "20 of 30"]
   tab.type("Nodes a cutting needs", "3")
   expect figures(tab) == ["1", "1", "4", "20 of 30"]
-  expect tab.texts(css(".outcome"))[0] == "2 nodes, 2 leaves. Waste: needs 3 nodes."
+  expect outcomes(tab)[0] == "2 nodes, 2 leaves. Waste: needs 3 nodes."
   tab.type("Nodes a cutting needs", "1")
-  expect tab.texts(css(".outcome"))[4] == "1 node, 1 leaf. Waste: needs 2 leaves."
+  expect outcomes(tab)[4] == "1 node, 1 leaf. Waste: needs 2 leaves."
   tab.type("Leaves a cutting needs", "1")
   expect figures(tab) == ["5", "5", "0", "20 of 30"]
 }
@@ -77,14 +75,13 @@ test "a note follows its cut when the numbers change" {
   expect tab.is_focused("Note on cut 2")
   tab.type("Note on cut 2", "Mind the aerial root.")
   tab.click("Stem B, between nodes 6 and 7")
-  expect tab.value("Note on cut 3") == "Mind the aerial root."
-  expect tab.value("Note on cut 1") == ""
+  expect note(tab, 3) == "Mind the aerial root."
+  expect note(tab, 1) == ""
 }
 
 test "clearing the cuts leaves the whole plant as the parent" {
   tab = open_tab("/")
-  tab.click("Clear")
-  tab.click("Drop my notes")
+  clear_cuts(tab)
   expect figures(tab) == ["0", "0", "0", "30 of 30"]
   expect tab.has_text(css(".cuts"), "No cuts yet.") and tab.is_disabled("Clear")
 }
@@ -94,7 +91,7 @@ test "suggestions add cuttings, keep the owner's notes and stop at the parent's 
   tab.type("Leaves the parent needs", "16")
   tab.click("Suggest cuts")
   expect figures(tab) == ["6", "2", "1", "16 of 30"]
-  expect tab.value("Note on cut 7") == "The usual mistake: a pretty leaf, but only one node."
+  expect note(tab, 7) == "The usual mistake: a pretty leaf, but only one node."
   tab.click("Suggest cuts")
   expect tab.is_visible("The parent can't spare another cutting that meets your requirements.")
   tab.click("Undo")
@@ -102,11 +99,11 @@ test "suggestions add cuttings, keep the owner's notes and stop at the parent's 
 }
 
 test "suggestions leave the parent its lowest nodes, even if it needs no leaves" {
-  tab = open_lesson(Lesson { stock: Stock { species: :jade, age: :young, seed: 2 } })
+  tab = open_lesson(young_jade)
   tab.type("Leaves the parent needs", "0")
   tab.click("Suggest cuts")
   expect figures(tab) == ["6", "2", "0", "4 of 35"] and not tab.is_visible(role(:alert))
-  expect tab.texts(css(".step h3")).last() == "Stem B, where it leaves stem A"
+  expect cut_names(tab).last() == "Stem B, where it leaves stem A"
   expect tab.count(css(".stage .fate-parent .node")) == 2
   tab.click("Suggest cuts")
   expect tab.is_visible("The parent can't spare another cutting that meets your requirements.")
@@ -116,7 +113,7 @@ test "suggestions leave the parent its lowest nodes, even if it needs no leaves"
 test "suggestions take no stem off at the soil, though the parent could spare its leaves" {
   tab = open_lesson(Lesson { stock: Stock { species: :coleus, age: :mature, seed: 2 } })
   tab.click("Suggest cuts")
-  expect tab.texts(css(".step h3")).filter(place => place.contains("just above the soil")) == []
+  expect cut_names(tab).filter(place => place.contains("just above the soil")) == []
   expect figures(tab) == ["11", "4", "0", "14 of 62"]
   expect tab.count(css(".stage .fate-parent .node")) == 8
 }

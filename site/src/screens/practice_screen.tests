@@ -1,21 +1,18 @@
 import test_tabs { BrowserTab, css, open_tab, role, wait }
 import ../growing/species { Stock }
 import ../lesson { Cut, Lesson }
-import ../opening { open_lesson }
-import ../practicing { figures, grade, heading, make_cuts, place, said, standing_nodes, young_jade }
 import ../rules/requirements { Requirements }
+import ../test_helpers/samples { young_jade }
+import ../test_helpers/screens { clear_cuts, cut_count, cut_names, figures, open_lesson, place }
+import ../test_helpers/trainee {
+  grade, heading, make_cuts, open_practice, said, show_a_way, standing_nodes,
+}
 
 with test_tabs
 
 const at_soil = "Stem A, just above the soil"
 const advice = "This could have been two cuttings. Start nearer the tip."
 const picture = role(:group, "Places to cut")
-
-fn open_practice() -> BrowserTab {
-  tab = open_tab("/")
-  tab.click("Practice")
-  tab
-}
 
 test "it shows the plant uncut, with its letters, the requirements and a target" {
   tab = open_practice()
@@ -59,7 +56,7 @@ test "four good cuts pass, and leave the lesson as it was" {
   expect said(tab) == listed and tab.count(css(".stem-button")) == 0
 
   tab.click("Mark the cuts")
-  expect tab.count(css(".cuts .step")) == 5 and tab.count(css(".printout .note")) == 3
+  expect cut_count(tab) == 5 and tab.count(css(".printout .note")) == 3
   expect tab.is_disabled("Undo")
 }
 
@@ -110,7 +107,7 @@ test "Show me a way goes through the suggested cuts one at a time, and never say
     tab.click("Make cut {at + 1}")
   }
 
-  expect tab.texts(css(".practice .step h3")).reversed() == way
+  expect cut_names(tab).reversed() == way
   expect figures(tab) == ["4", "2", "0", "22 of 30"] and tab.count(css(".mistake")) == 0
   expect tab.is_disabled("No cuts left") and not tab.screen().contains("Passed")
   tab.click("Back")
@@ -122,7 +119,7 @@ test "Show me a way goes through the suggested cuts one at a time, and never say
 
 test "a demonstration ends when the attempt starts over" {
   (staff, owner) = (open_practice(), open_tab("/"))
-  for button in ["Finish", "Show me a way", "Make cut 1", "Make cut 2"] { staff.click(button) }
+  show_a_way(staff, cuts: 2)
   if each(true, false) {
     staff.click("Start again")
     expect heading(staff) == "Take 4 cuttings"
@@ -148,8 +145,7 @@ test "the target follows the requirements" {
 
 test "with no cuts in the guide, the target is all that would be suggested" {
   tab = open_tab("/")
-  tab.click("Clear")
-  tab.click("Drop my notes")
+  clear_cuts(tab)
   tab.click("Practice")
   expect heading(tab) == "Take 8 cuttings"
 }
@@ -238,7 +234,7 @@ test "on a phone a tap picks a stem, zoomed or not, and a double tap on one does
   expect tab.bounding_box(picture).width > whole.width
   tab.tap(place("G", 1))
   tab.tap("Cut")
-  expect tab.texts(css(".practice .step h3")) == [place("G", 1), place("F", 1)]
+  expect cut_names(tab) == [place("G", 1), place("F", 1)]
   expect not tab.overflows_horizontally(css("html"))
 }
 

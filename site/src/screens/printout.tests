@@ -1,7 +1,7 @@
 import test_tabs { css, open_tab, role }
 import ../growing/species { Species, Stock }
 import ../lesson { Cut, Lesson }
-import ../opening { open_lesson }
+import ../test_helpers/screens { clear_cuts, open_lesson }
 
 with test_tabs
 
@@ -66,8 +66,7 @@ test "the example's paper says that pothos sap irritates" {
 
 test "a guide with no cuts says so" {
   tab = open_tab("/")
-  tab.click("Clear")
-  tab.click("Drop my notes")
+  clear_cuts(tab)
   tab.click("Cutting guide")
   expect tab.is_visible("No cuts are marked on this plant yet.") and tab.is_visible("Expect 0 pots")
 }

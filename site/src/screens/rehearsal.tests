@@ -1,4 +1,5 @@
 import test_tabs { BoundingBox, BrowserTab, css, open_tab, role, wait }
+import ../test_helpers/screens { cut_names, step_through }
 
 with test_tabs
 
@@ -10,7 +11,7 @@ test "the cuts are made one at a time, each with its note" {
   expect progress(tab) == "0 cuttings potted, 0 pieces in the compost, 30 leaves on the plant."
   expect tab.texts(css(".nursery-pot")) == ["Pot 1", "Pot 2"] and tab.is_disabled("Back")
 
-  for number in 1..=3 { tab.click("Make cut {number}") }
+  step_through(tab, 3)
   expect progress(tab) == "3 cuttings potted, 0 pieces in the compost, 24 leaves on the plant."
   expect tab.texts(css(".planted")) == ["Pot 1"] and tab.texts(css(".cut-mark")) == ["4", "5"]
   expect tab.is_visible("Cut 4 of 5") and tab.has_text(css(".rehearsal .note"), "getting leggy")
@@ -58,7 +59,7 @@ test "whichever cut another tab adds or removes, the rehearsal leaves none out" 
     staff.click(css(".playback .primary"))
   }
 
-  expect owner.texts(css(".cuts .step h3")).filter(place => not seen.has(place)) == []
+  expect cut_names(owner).filter(place => not seen.has(place)) == []
 }
 
 test "a change to a note or a requirement keeps the rehearsal's place" {

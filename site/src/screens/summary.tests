@@ -1,8 +1,9 @@
 import test_tabs { BrowserTab, css, role }
 import ../growing/species { Stock }
 import ../lesson { Lesson }
-import ../opening { open_lesson }
 import ../rules/requirements { Requirements }
+import ../test_helpers/samples { young_jade }
+import ../test_helpers/screens { figures, open_lesson }
 
 with test_tabs
 
@@ -22,7 +23,7 @@ fn expect_warnings_everywhere(tab: BrowserTab, expected: [Text]) {
 test "cutting off the parent's last node is warned of, before the click and after it" {
   set_time_limit(120s)
   lowest = "Stem A, just above the soil"
-  tab = open_lesson(Lesson { stock: Stock { species: :jade, age: :young, seed: 2 } })
+  tab = open_lesson(young_jade)
   tab.type("Leaves the parent needs", "0")
   tab.click("Suggest cuts")
   tab.hover(lowest)
@@ -31,7 +32,7 @@ test "cutting off the parent's last node is warned of, before the click and afte
   expect not tab.is_visible(role(:alert))
 
   tab.click(lowest)
-  expect tab.texts(css(".summary dd")) == ["7", "3", "0", "0 of 35"]
+  expect figures(tab) == ["7", "3", "0", "0 of 35"]
   expect_warnings_everywhere(tab, [no_node])
 
   tab.type("Leaves the parent needs", "1")

@@ -1,4 +1,5 @@
 import test_tabs { css, open_tab }
+import ../test_helpers/screens { figures }
 
 with test_tabs
 
@@ -10,7 +11,7 @@ test "another species or size starts uncut, and keeps the requirements" {
   tab.type("Size", "Young")
   expect (tab.count(css(".stage .species-coleus .node")), tab.count(css(".stage .leaf")))
     == (18, 32)
-  expect tab.texts(css(".summary dd")) == ["0", "0", "0", "32 of 32"]
+  expect figures(tab) == ["0", "0", "0", "32 of 32"]
   expect tab.value("Cuttings to a pot") == "5"
 }
 

@@ -3,6 +3,7 @@ import json
 import test_tabs { BrowserTab, css, open_tab }
 import ../example { example_lesson }
 import ../lesson { Lesson }
+import ../test_helpers/screens { note, notes }
 
 with test_tabs
 
@@ -18,10 +19,6 @@ fn use(tab: BrowserTab, control: Control) {
 }
 
 fn question(tab: BrowserTab) -> List<Text> { tab.texts(css("dialog h2")) }
-
-fn notes(tab: BrowserTab) -> List<Text> {
-  List.filled_by(tab.count(css(".cuts .step")), at => tab.value("Note on cut {at + 1}"))
-}
 
 // These are the example's cuts, in cutting order.
 fn notes_in(lesson: Lesson) -> List<Text> { [26, 23, 17, 20, 14].map(node => lesson.note_on(node)) }
@@ -139,7 +136,7 @@ test "a note that couldn't be saved is asked about, and kept" {
   tab.click("Clear")
   expect question(tab) == ["Drop 4 notes?"]
   tab.press("escape")
-  expect tab.value("Note on cut 2") == "Mind the aerial root."
+  expect note(tab, 2) == "Mind the aerial root."
 }
 
 test "declining leaves what there was to undo and to redo" {

@@ -1,5 +1,12 @@
-// Plants for the rules' tests to cut up.
-import ./plant { LeafCount, Plant }
+// Plants for the tests to cut up.
+import ../growing/species { Stock }
+import ../lesson { Lesson }
+import ../rules/plant { LeafCount, Plant }
+
+pub const young_jade = Lesson { stock: Stock { species: :jade, age: :young, seed: 2 } }
+
+// The largest plant that's grown has 50 nodes.
+pub type AnyNode = Size where it < 50
 
 // This has 9 nodes and 11 leaves. Each node's leaves are in brackets. Stem A goes from 0 up to 4,
 // B is its side shoot from 5 to 7, and C is node 8.

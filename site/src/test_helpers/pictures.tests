@@ -1,6 +1,7 @@
+// What any picture of a plant has to meet.
+import ../drawing/pose { outline }
+import ../drawing/scene { Scene, height, width }
 import ../growing/specimen { Specimen }
-import ./pose { outline }
-import ./scene { Scene, height, width }
 
 pub fn is_all_in_view(specimen: Specimen, scene: Scene) -> Bool {
   specimen.plant.ids().all(id => {
