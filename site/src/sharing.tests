@@ -1,7 +1,8 @@
 import test_tabs { css, open_blank_tab, open_tab }
+import ./growing/species { Stock }
 import ./test_helpers/links { copy_link, link_to }
 import ./test_helpers/samples { young_jade }
-import ./test_helpers/screens { cut_count, note, place }
+import ./test_helpers/screens { cut_count, cut_names, note, place, screen_of }
 import ./test_helpers/trainee {
   heading, make_cuts, open_practice, said, show_a_way, standing_nodes,
 }
@@ -159,4 +160,47 @@ test "a link to a smaller plant can open, unasked, in an attempt or a demonstrat
 
   tab.visit(link_to(young_jade, "Copy link"))
   expect heading(tab) == "Take 4 cuttings" and standing_nodes(tab) == 18 and said(tab) == []
+}
+
+test "each button says what its link holds" with test_tabs {
+  (button, message) = each(
+    ("Copy link", "Copied a link to this plant, with its cuts and notes."),
+    ("Copy practice link", "Copied a link that opens this plant on Practice."),
+  )
+  tab = open_tab("/")
+  _ = copy_link(tab, button)
+  expect tab.is_visible(message)
+}
+
+test "a link that's opened on Cutting guide stays there, and one Undo takes it back"
+    with test_tabs {
+  link = link_to(Lesson { stock: Stock { ..young_jade.stock, seed: 1 } }, "Copy link")
+  tab = open_tab("/")
+  tab.click("Remove cut 2")
+  tab.click("Cutting guide")
+  tab.visit(link)
+  expect tab.is_visible("Open the guide for Jade plant no. 1?")
+  tab.press("escape")
+  expect tab.is_visible("Cutting guide: Golden pothos no. 12") and cut_names(tab).size == 4
+
+  tab.visit(link)
+  tab.click("Open it")
+  expect screen_of(tab) == "Cutting guide" and tab.is_visible("Cutting guide: Jade plant no. 1")
+
+  tab.click("Mark the cuts")
+  tab.click("Undo")
+  expect tab.value("Species") == "pothos" and cut_count(tab) == 4
+}
+
+test "a link is damaged if its seed or a requirement is out of range" with test_tabs {
+  (seed, per_pot, is_damaged) = each((10_000, 3, true), (1, 7, true), (9999, 6, false))
+  shared = `{"stock":{"species":"jade","age":"young","seed":SEED},"wanted":{"per_pot":PER_POT}}`
+    .replace("SEED", "{seed}")
+    .replace("PER_POT", "{per_pot}")
+  tab = open_tab("/#lesson={codec.base64_url(shared)}")
+  expect tab.is_visible("That link is damaged, so nothing was opened.") == is_damaged
+  expect cut_count(tab) == if is_damaged { 5 } else { 0 }
+  tab.click("Cutting guide")
+  title = if is_damaged { "Golden pothos no. 12" } else { "Jade plant no. 9999" }
+  expect tab.is_visible("Cutting guide: {title}")
 }

@@ -117,6 +117,17 @@ test "a stem waits for a side shoot that its cut would take off" {
     == [place("C", 4), place("D", 2), place("F", 1), place("B", 5), place("B", 1), place("G", 1)]
 }
 
+test "with no cuts, the guide doesn't say to finish each stem, and there's nothing to rehearse" {
+  tab = open_ticked()
+  clear_cuts(tab)
+  tab.click("Cutting guide")
+  expect tab.is_visible("No cuts are marked on this plant yet.") and not tab.is_visible(sentence)
+  tab.click("Rehearse")
+  buttons = tab.texts(css(".playback button"))
+  expect buttons == ["Back", "No cuts left", "Start over"]
+  for button in buttons { expect tab.is_disabled(button) }
+}
+
 test "Suggest cuts picks the same cuts either way" {
   (ticked, unticked) = (open_ticked(), open_tab("/", browser: "other"))
   for tab in [ticked, unticked] { tab.click("Suggest cuts") }

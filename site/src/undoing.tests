@@ -1,7 +1,7 @@
 // Undo and Redo by the keyboard, which a browser would otherwise do in its own way inside a note.
 import random
 import test_tabs { BrowserTab, css, open_tab }
-import ./test_helpers/screens { note, notes }
+import ./test_helpers/screens { cut_count, note, notes }
 
 with test_tabs
 
@@ -130,5 +130,20 @@ test "in a note, Ctrl+Y redoes too, and typing after Ctrl+Z is a new step" {
   for (keys, text) in [("ctrl+z", ""), ("ctrl+y", "Leg"), ("s", "Legs"), ("ctrl+z", "Leg")] {
     tab.press(keys)
     expect note(tab, 2) == text
+  }
+}
+
+test "the keys work only on the first screen, and Ctrl+Y does nothing outside a note" {
+  tab = open_tab("/")
+  tab.click("Remove cut 2")
+  tab.click(each("Rehearse", "Cutting guide"))
+  tab.press("ctrl+z")
+  tab.click("Mark the cuts")
+  expect cut_count(tab) == 4
+  tab.click("Undo")
+  expect cut_count(tab) == 5
+  for (keys, cuts) in [("ctrl+y", 5), ("ctrl+shift+z", 4)] {
+    tab.press_in("Suggest cuts", keys)
+    expect cut_count(tab) == cuts
   }
 }

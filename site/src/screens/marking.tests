@@ -2,7 +2,9 @@ import test_tabs { BrowserTab, css, open_tab, role }
 import ../growing/species { Stock }
 import ../lesson { Lesson }
 import ../test_helpers/samples { young_jade }
-import ../test_helpers/screens { clear_cuts, cut_names, figures, note, open_lesson, outcomes }
+import ../test_helpers/screens {
+  clear_cuts, cut_names, figures, note, open_lesson, outcomes, place,
+}
 
 with test_tabs
 
@@ -79,6 +81,12 @@ test "a note follows its cut when the numbers change" {
   expect note(tab, 1) == ""
 }
 
+test "a double click on a cut's × removes only that cut" {
+  tab = open_tab("/")
+  tab.double_click("Remove cut 2")
+  expect cut_names(tab) == [place("B", 5), place("F", 1), place("G", 1), place("D", 2)]
+}
+
 test "clearing the cuts leaves the whole plant as the parent" {
   tab = open_tab("/")
   clear_cuts(tab)
@@ -113,7 +121,7 @@ test "suggestions leave the parent its lowest nodes, even if it needs no leaves"
 test "suggestions take no stem off at the soil, though the parent could spare its leaves" {
   tab = open_lesson(Lesson { stock: Stock { species: :coleus, age: :mature, seed: 2 } })
   tab.click("Suggest cuts")
-  expect cut_names(tab).filter(place => place.contains("just above the soil")) == []
+  expect cut_names(tab).filter(name => name.contains("just above the soil")) == []
   expect figures(tab) == ["11", "4", "0", "14 of 62"]
   expect tab.count(css(".stage .fate-parent .node")) == 8
 }

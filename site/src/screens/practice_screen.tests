@@ -117,6 +117,17 @@ test "Show me a way goes through the suggested cuts one at a time, and never say
   expect (grade(tab), said(tab), figures(tab)) == own
 }
 
+test "Show me a way shows a note only once it has made that cut" {
+  tab = open_practice()
+  show_a_way(tab, cuts: 0)
+  expect tab.is_visible("Next: {place("B", 5)}") and tab.texts(css(".note")) == []
+  tab.click("Make cut 1")
+  expect tab.texts(css(".note"))
+    == ["Young tips root fastest. Leave a finger's width of stem below the node."]
+  tab.click("Back")
+  expect tab.texts(css(".note")) == []
+}
+
 test "a demonstration ends when the attempt starts over" {
   (staff, owner) = (open_practice(), open_tab("/"))
   show_a_way(staff, cuts: 2)

@@ -1,6 +1,6 @@
 import codec
 import json
-import test_tabs { BrowserTab, css, open_tab }
+import test_tabs { BrowserTab, becomes_true, css, open_tab }
 import ../example { example_lesson }
 import ../lesson { Lesson }
 import ../test_helpers/screens { note, notes }
@@ -149,4 +149,28 @@ test "declining leaves what there was to undo and to redo" {
   expect tab.is_enabled("Redo")
   tab.click("Undo")
   expect_the_example(tab)
+}
+
+test "the question says what would go, and how to get it back" {
+  (button, loss) = each(
+    ("Clear", "Clear removes every cut, with its note."),
+    ("Grow another", "A new plant starts with no cuts and no notes."),
+  )
+  tab = open_tab("/")
+  tab.click(button)
+  expect tab.texts(css("dialog p")) == ["{loss} Undo brings them back, but not after a reload."]
+}
+
+test "a new plant is announced only if the last one had cuts" {
+  news = "Here's a new plant. Undo brings back the last one, with its cuts."
+  tab = open_tab("/")
+  tab.click("Grow another")
+  tab.click("Drop my notes")
+  expect tab.is_visible(news) and tab.is_visible(css(".toast"))
+  expect becomes_true(20s, () => not tab.is_visible(css(".toast")))
+
+  uncut = tab.stored(:unsent, "lesson")
+  tab.click("Grow another")
+  expect question(tab) == [] and not tab.is_visible(css(".toast"))
+  expect tab.stored(:unsent, "lesson") != uncut
 }
