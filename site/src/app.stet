@@ -34,20 +34,13 @@ fn remember_screen(screen: Screen) {
   _ = Storage.set(:tab, "screen", screen.name)
 }
 
-type Shortcut = undo | redo
-
-fn obey(shortcut: Shortcut) {
-  match shortcut {
-    :undo => session.undo_change()
-    :redo => session.redo_change()
-  }
-}
+fn obey(shortcut: session.Direction) { session.undo_or_redo(shortcut) }
 
 // The browser has a history of its own for text, which knows nothing of the lesson's, and would
 // spoil a note. Its menus can still ask for it, and so can keys that the page doesn't hear.
 fn replace_text_history(handle: EventHandle) {
   event = browser.event_of(handle)?.as<InputEvent>() else return
-  shortcut: Shortcut = match event.input_type {
+  shortcut: session.Direction = match event.input_type {
     "historyUndo" => :undo
     "historyRedo" => :redo
     else => return
@@ -70,7 +63,7 @@ view Page() {
   fn press(event: KeyEvent) {
     if @screen != :marking { return }
 
-    var commands: List<Command<Shortcut>> = [
+    var commands: List<Command<session.Direction>> = [
       Command { id: :undo, label: "Undo", keys: "mod+z" },
       Command { id: :redo, label: "Redo", keys: "mod+shift+z" },
     ]

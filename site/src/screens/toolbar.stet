@@ -26,7 +26,7 @@ pub view Toolbar() {
         aria-label="Undo"
         data-tip="Undo"
         disabled={not session.can_undo}
-        on.click={session.undo_change()}
+        on.click={session.undo_or_redo(:undo)}
       >
         <Icon name={icons.undo_2}/>
       </button>
@@ -35,7 +35,7 @@ pub view Toolbar() {
         aria-label="Redo"
         data-tip="Redo"
         disabled={not session.can_redo}
-        on.click={session.redo_change()}
+        on.click={session.undo_or_redo(:redo)}
       >
         <Icon name={icons.redo_2}/>
       </button>
