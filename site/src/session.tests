@@ -1,4 +1,4 @@
-import test_tabs { BrowserTab, css, open_tab }
+import test_tabs { css, open_tab }
 import ./lesson { Cut }
 import ./test_helpers/screens { cut_count, note, open_lesson }
 

@@ -2,6 +2,7 @@
 import ../growing/geometry { Point }
 import ../growing/specimen { Specimen }
 import ../rules/guide { Guide, Step }
+import ./labeling { Labeling }
 import ./pose { Area, Pose, outline }
 import ./scene { Scene, height, standing_in, table_top, width }
 
@@ -18,6 +19,9 @@ const spread = 31.0
 const pot_room = Area { left: -37.5, top: -vessel_depth, right: 37.5, bottom: 56.0 }
 
 const shelves_height = 250.0
+
+// The parent stands below the shelves, and to the left of the tub.
+const parent_room = Area { left: 30.0, top: shelves_height + 40.0, right: 830.0, bottom: table_top }
 
 // `headroom` is the space that its pieces may fill, measured from the middle of its rim.
 pub data Vessel { pose: Pose, headroom: Area }
@@ -50,28 +54,44 @@ pub fn pot_on_shelf(number: Int, pots: Int) -> Vessel {
   }
 }
 
-// The scene once the first `made` cuts have been made.
-pub fn after_cuts(specimen: Specimen, guide: Guide, made: Size) -> Scene {
-  room = Area { left: 30.0, top: shelves_height + 40.0, right: 830.0, bottom: table_top }
-  var layout = standing_in(room, specimen)
+// The bench once the first `made` of these steps have been made, with `pots` on its shelves.
+pub type Bench {
+  pub readonly specimen: Specimen,
+  steps: List<Step>,
+  made: Size,
+  pub readonly pots: Int,
+  pub readonly layout: Scene,
+}
+
+// It has the guide's pots, and enough spare ones to make `least_pots`.
+pub fn Bench.new(specimen: Specimen, guide: Guide, made: Size, least_pots: Int = 0) -> Bench {
+  pots = max(guide.pots, least_pots)
+  var layout = standing_in(parent_room, specimen)
   for step in guide.steps[..made] {
     if step.pot is some(number) {
-      pot_up(edit layout, pot_on_shelf(number, guide.pots), specimen, step, guide)
+      pot_up(edit layout, pot_on_shelf(number, pots), specimen, step, guide.steps)
     } else {
-      pose = composted(specimen, step, lean_of(step, guide), layout.parent.scale)
+      pose = composted(specimen, step, lean_of(step, guide.steps), layout.parent.scale)
       for id in step.nodes { layout.poses[id] = pose }
     }
   }
 
-  layout
+  Bench { specimen, steps: guide.steps, made, pots, layout }
 }
 
-fn sharing(step: Step, guide: Guide) -> Int { guide.steps.count(other => other.pot == step.pot) }
+pub fn Bench.steps_made(self) -> [Step] { @steps[..@made] }
+
+// Letters the stems that are still on the parent, and numbers the cuts that are `coming`.
+pub fn Bench.labeling(self, coming: [Step]) -> Labeling {
+  Labeling(@specimen, @layout, coming, gone: @steps_made().flat_map(step => step.nodes))
+}
+
+fn sharing(step: Step, steps: [Step]) -> Int { steps.count(other => other.pot == step.pot) }
 
 // The pieces that share a vessel fan out, between -1 on the left and 1 on the right.
-fn lean_of(step: Step, guide: Guide) -> F64 {
-  earlier = guide.steps.count(other => other.pot == step.pot and other.number < step.number)
-  F64(2 * earlier + 1) / F64(sharing(step, guide)) - 1.0
+fn lean_of(step: Step, steps: [Step]) -> F64 {
+  earlier = steps.count(other => other.pot == step.pot and other.number < step.number)
+  F64(2 * earlier + 1) / F64(sharing(step, steps)) - 1.0
 }
 
 fn heading_of_bulk(points: [Point]) -> F64 {
@@ -89,11 +109,11 @@ fn composted(specimen: Specimen, step: Step, lean: F64, max_scale: F64) -> Pose 
 }
 
 // Buries a cutting's lowest node. If that would bury others too, the rest of it is raised.
-fn pot_up(edit layout: Scene, pot: Vessel, specimen: Specimen, step: Step, guide: Guide) {
-  (lowest, lean) = (specimen.joints[step.cut], lean_of(step, guide))
+fn pot_up(edit layout: Scene, pot: Vessel, specimen: Specimen, step: Step, steps: [Step]) {
+  (lowest, lean) = (specimen.joints[step.cut], lean_of(step, steps))
   node = lowest.stem.end
   others = step.nodes.filter(id => id != step.cut).map(id => specimen.joints[id])
-  stumps = guide.steps
+  stumps = steps
     .filter(it => specimen.plant.nodes[it.cut].below == step.cut)
     .map(it => specimen.joints[it.cut].stem.middle())
 
@@ -115,7 +135,7 @@ fn pot_up(edit layout: Scene, pot: Vessel, specimen: Specimen, step: Step, guide
   buried = Area.around((stumps + [lowest.stem.middle()]).map(point => upright.place(point)))
   above = whole.scale_within(pot.headroom.seen_from(Point(spot.x * pot.pose.scale, 0.0)))
   inside = min(buried.scale_within(pot_room.seen_from(spot)), 1.0)
-  between = spread / F64(sharing(step, guide)) / lowest.node_radius()
+  between = spread / F64(sharing(step, steps)) / lowest.node_radius()
   scale = min(min(above, layout.parent.scale), min(inside, between) * pot.pose.scale)
 
   in_mix = pot.pose.place(spot)
@@ -126,22 +146,22 @@ fn pot_up(edit layout: Scene, pot: Vessel, specimen: Specimen, step: Step, guide
   }
 }
 
-// The plant as it's drawn in `layout`. The stems and leaves of each buried node reach up out of the
+// The plant as it's drawn here. The stems and leaves of each buried node reach up out of the
 // mix, so that the leaves don't hide its roots.
-pub fn as_potted(specimen: Specimen, guide: Guide, made: Size, layout: Scene) -> Specimen {
-  var potted = copy specimen
-  for step in guide.steps[..made] {
-    pot = pot_on_shelf(step.pot else continue, guide.pots)
-    (stem, pose) = (specimen.joints[step.cut].stem, layout.poses[step.cut])
+pub fn Bench.as_potted(self) -> Specimen {
+  var potted = copy @specimen
+  for step in @steps_made() {
+    pot = pot_on_shelf(step.pot else continue, @pots)
+    (stem, pose) = (@specimen.joints[step.cut].stem, @layout.poses[step.cut])
     for edit leaf in potted.joints[step.cut].leaves {
-      slant = 34.0 * (leaf.heading - stem.end_heading()).sign() + 16.0 * lean_of(step, guide)
+      slant = 34.0 * (leaf.heading - stem.end_heading()).sign() + 16.0 * lean_of(step, @steps)
       leaf.heading = slant - pose.turn
       leaf.stalk = (planting_depth * pot.pose.scale / pose.scale + 8.0) / slant.to_radians().cos()
     }
 
     for id in step.nodes {
-      if specimen.plant.nodes[id].below == step.cut {
-        potted.joints[id].stem.start = layout.poses[id].point_at(pose.place(stem.end))
+      if @specimen.plant.nodes[id].below == step.cut {
+        potted.joints[id].stem.start = @layout.poses[id].point_at(pose.place(stem.end))
       }
     }
   }

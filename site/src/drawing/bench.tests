@@ -11,10 +11,10 @@ test "a piece goes to its own pot or to the compost, and stays in view" (
 ) {
   specimen = grow(stock)
   guide = Guide(specimen.plant, cuts.map(cut => Size(cut)), wanted)
-  layout = after_cuts(specimen, guide, guide.steps.size)
-  expect is_all_in_view(as_potted(specimen, guide, guide.steps.size, layout), layout)
+  bench = Bench(specimen, guide, guide.steps.size)
+  expect is_all_in_view(bench.as_potted(), bench.layout)
   for step in guide.steps {
-    cut_end = layout.poses[step.cut].place(specimen.joints[step.cut].stem.middle())
+    cut_end = bench.layout.poses[step.cut].place(specimen.joints[step.cut].stem.middle())
     if step.pot is some(number) {
       expect is_in_mix(pot_on_shelf(number, guide.pots), cut_end, 0.0)
     } else {
@@ -32,8 +32,8 @@ fn is_in_mix(pot: Vessel, middle: Point, radius: F64) -> Bool {
 fn expect_well_potted(stock: Stock, cuts: [Size], wanted: Requirements) {
   specimen = grow(stock)
   guide = Guide(specimen.plant, cuts, wanted)
-  layout = after_cuts(specimen, guide, guide.steps.size)
-  potted = as_potted(specimen, guide, guide.steps.size, layout)
+  bench = Bench(specimen, guide, guide.steps.size)
+  (layout, potted) = (bench.layout, bench.as_potted())
   expect potted.joints.map(it => it.leaves.size) == specimen.plant.nodes.map(it => Size(it.leaves))
 
   var buried = List<(Point, F64)>()
@@ -81,6 +81,12 @@ test "a plant that's cut at every node is potted as well, in the smallest pots a
 ) {
   wanted = Requirements { min_nodes: 1, min_leaves: 0, per_pot: each(1, 6) }
   expect_well_potted(stock, grow(stock).plant.ids(), wanted)
+}
+
+test "spare pots are set out only if the guide has too few" {
+  specimen = grow(Stock { species: :pothos, age: :mature, seed: 12 })
+  guide = Guide(specimen.plant, [26, 23, 20, 17], Requirements {})
+  expect [0, 2, 5].map(least_pots => Bench(specimen, guide, 0, least_pots).pots) == [2, 2, 5]
 }
 
 test "pots never overlap or leave the picture, even one for every node" {

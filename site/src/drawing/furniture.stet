@@ -1,29 +1,20 @@
 // Draws the potting bench: the plant, the shelves, the pots and the compost tub.
-import ../growing/specimen { Specimen }
-import ../rules/guide { Guide, Step }
 import ../rules/plant { NodeId }
-import ./bench { as_potted, compost, pot_on_shelf, vessel_depth }
+import ./bench { Bench, compost, pot_on_shelf, vessel_depth }
 import ./parts { Posed }
 import ./plant_drawing { PlantDrawing, Table }
 import ./pose { Pose }
-import ./scene { Scene }
 
-// The guide's first `made` cuts have been made, and the nodes in `lit` are picked out.
-pub view BenchDrawing(
-  specimen: Specimen,
-  guide: Guide,
-  made: Size,
-  layout: Scene,
-  lit: [NodeId] = [],
-) {
-  live potted = as_potted(specimen, guide, made, layout)
+// The nodes in `lit` are picked out.
+pub view BenchDrawing(bench: Bench, lit: [NodeId]) {
+  live potted = bench.as_potted()
 
   <Table/>
-  <Pots pots={guide.pots} specimen={specimen} layout={layout} made={guide.steps[..made]}/>
+  <Pots bench={bench}/>
   <PlantDrawing
     specimen={@potted}
-    layout={layout}
-    made={guide.steps[..made]}
+    layout={bench.layout}
+    made={bench.steps_made()}
     lit={lit}
     has_borders={false}
   />
@@ -31,7 +22,9 @@ pub view BenchDrawing(
 }
 
 // The pots are clear, so they're drawn behind the plant, whose buried nodes then show.
-view Pots(pots: Int, specimen: Specimen, layout: Scene, made: [Step]) {
+view Pots(bench: Bench) {
+  (pots, layout, made) = (bench.pots, bench.layout, bench.steps_made())
+
   for number in 1..=pots {
     vessel = pot_on_shelf(number, pots)
     plank = vessel.headroom.width() / vessel.pose.scale + 4.0
@@ -42,7 +35,7 @@ view Pots(pots: Int, specimen: Specimen, layout: Scene, made: [Step]) {
   }
   for step in made {
     pot = pot_on_shelf(step.pot else continue, pots).pose
-    node = layout.poses[step.cut].place(specimen.joints[step.cut].stem.end)
+    node = layout.poses[step.cut].place(bench.specimen.joints[step.cut].stem.end)
 
     // Roots near a pot's side turn toward its middle.
     turn = (node.x - pot.at.x) / pot.scale * 0.5

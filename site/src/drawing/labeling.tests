@@ -4,7 +4,7 @@ import ../growing/specimen { shoot_names }
 import ../rules/guide { Guide }
 import ../rules/requirements { Requirements }
 import ../test_helpers/samples { AnyNode }
-import ./bench { after_cuts }
+import ./bench { Bench }
 import ./scene { pulled_apart }
 import ./spacing { max_labels }
 
@@ -27,7 +27,7 @@ test "each stem that's still standing has its letter, at its last node" (
   guide = Guide(grown.plant, cuts.map(cut => Size(cut)), either_order())
   made = min(position, guide.steps.size)
   gone = guide.steps[..made].flat_map(step => step.nodes)
-  letters = Labeling(grown, after_cuts(grown, guide, made), guide.steps[made..], gone).letters
+  letters = Bench(grown, guide, made).labeling(guide.steps[made..]).letters
   for name in shoot_names.chars {
     stem = grown.plant.ids().filter(id => grown.shoot_name(id) == name and not gone.has(id))
     lettered = letters.filter(letter => letter.name == name).map(letter => letter.node)
@@ -45,7 +45,7 @@ test "no label is drawn over a node or a cut, in any picture" (
   rehearsed = min(position, guide.steps.size)
   for (layout, made) in [
     (pulled_apart(grown, guide), 0),
-    (after_cuts(grown, guide, rehearsed), rehearsed),
+    (Bench(grown, guide, rehearsed).layout, rehearsed),
   ] {
     gone = guide.steps[..made].flat_map(step => step.nodes)
     labeling = Labeling(grown, layout, guide.steps[made..], gone)
@@ -95,7 +95,6 @@ test "on a crowded bench, the next cut's number is still near it" (
   grown = grow(stock)
   guide = Guide(grown.plant, grown.plant.ids(), either_order())
   made = position % guide.steps.size
-  gone = guide.steps[..made].flat_map(step => step.nodes)
-  next = Labeling(grown, after_cuts(grown, guide, made), guide.steps[made..], gone).marks[0]
+  next = Bench(grown, guide, made).labeling(guide.steps[made..]).marks[0]
   expect next.gap.distance_to(next.plot.middle()) < nearby
 }

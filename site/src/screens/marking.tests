@@ -1,4 +1,4 @@
-import test_tabs { BrowserTab, css, open_tab, role }
+import test_tabs { css, open_tab, role }
 import ../growing/species { Stock }
 import ../lesson { Lesson }
 import ../test_helpers/samples { young_jade }

@@ -1,8 +1,7 @@
 // Where staff make the cuts themselves, and only hear of each one once it's made.
 import icons { Icon }
-import ../drawing/bench
+import ../drawing/bench { Bench }
 import ../drawing/furniture { BenchDrawing }
-import ../drawing/labeling { Labeling }
 import ../practice
 import ../rules/attempt { Attempt, Mistake, Outcome }
 import ../rules/guide { Guide }
@@ -19,7 +18,7 @@ pub view Practice() {
     <section class="stage" aria-label="Practice bench">
       <Task/>
       // The key shows a new plant or the demonstration whole, however it was zoomed.
-      <Bench
+      <BenchPicker
         attempt={@attempt}
         guide={@guide}
         key={(practice.stock, practice.demonstrated is none)}
@@ -72,28 +71,21 @@ view Task() {
   </header>
 }
 
-view Bench(attempt: Attempt, guide: Guide) {
+view BenchPicker(attempt: Attempt, guide: Guide) {
   // The pots that the target needs are set out from the start.
-  live set_out = Guide { ..guide, pots: max(guide.pots, attempt.wanted.pots_for(attempt.target)) }
-  live layout = bench.after_cuts(practice.specimen, @set_out, guide.steps.size)
-  live gone = guide.steps.flat_map(step => step.nodes)
+  live least_pots = attempt.wanted.pots_for(attempt.target)
+  live bench = Bench(practice.specimen, guide, guide.steps.size, @least_pots)
 
   <StemPicker
     specimen={practice.specimen}
-    layout={@layout}
-    labeling={Labeling(practice.specimen, @layout, practice.coming, @gone)}
+    layout={@bench.layout}
+    labeling={@bench.labeling(practice.coming)}
     places={practice.attempt.places()}
     chosen={if practice.picked is some(place) { [place] } else { [] }}
     sighted={practice.picked}
     on.pick={practice.pick(value)}
   >
-    <BenchDrawing
-      specimen={practice.specimen}
-      guide={@set_out}
-      made={guide.steps.size}
-      layout={@layout}
-      lit={practice.coming.flat_map(step => step.nodes)}
-    />
+    <BenchDrawing bench={@bench} lit={practice.coming.flat_map(step => step.nodes)}/>
   </StemPicker>
 }
 

@@ -1,8 +1,7 @@
 // A dry run for new staff, which goes through the guide one cut at a time.
 import icons { Icon }
-import ../drawing/bench
+import ../drawing/bench { Bench }
 import ../drawing/furniture { BenchDrawing }
-import ../drawing/labeling { Labeling }
 import ../drawing/labels { Labels }
 import ../drawing/scene
 import ../session
@@ -17,7 +16,7 @@ pub view Rehearsal() {
 
   <div class="workspace">
     <section class="stage" aria-label="Potting bench">
-      <Bench made={@made}/>
+      <BenchPicture made={@made}/>
       <Progress made={@made}/>
     </section>
     <div class="panel rehearsal">
@@ -43,11 +42,10 @@ pub view Rehearsal() {
   </div>
 }
 
-view Bench(made: Size) {
-  live layout = bench.after_cuts(session.specimen, session.guide, made)
-  live steps = session.guide.steps
-  live gone = @steps[..made].flat_map(step => step.nodes)
-  live labeling = Labeling(session.specimen, @layout, @steps[made..], @gone)
+view BenchPicture(made: Size) {
+  live bench = Bench(session.specimen, session.guide, made)
+  live coming = session.guide.steps[made..]
+  live labeling = @bench.labeling(@coming)
 
   <div class="picture bench">
     <svg
@@ -55,13 +53,7 @@ view Bench(made: Size) {
       role="img"
       aria-label="The plant, the pots and the compost"
     >
-      <BenchDrawing
-        specimen={session.specimen}
-        guide={session.guide}
-        made={made}
-        layout={@layout}
-        lit={@steps.get(made)?.nodes else []}
-      />
+      <BenchDrawing bench={@bench} lit={@coming.first()?.nodes else []}/>
       <Labels labeling={@labeling} current={made + 1}/>
     </svg>
   </div>
