@@ -7,6 +7,7 @@ import ../rules/attempt { Attempt, Mistake, Outcome }
 import ../rules/guide { Guide }
 import ../wording
 import ./stem_picker { StemPicker, nearest_place }
+import ./step_buttons { StepButtons }
 import ./step_parts { Note, StepHeading }
 import ./summary { ParentWarning, Summary }
 
@@ -24,7 +25,7 @@ pub view Practice() {
         key={(practice.stock, practice.demonstrated is none)}
       />
       if practice.demonstrated is some(made) {
-        <Playback made={made}/>
+        <Demonstration made={made}/>
       } else if @attempt.is_finished {
         <Result/>
       } else if @attempt.target > 0 {
@@ -142,7 +143,7 @@ view Result() {
   </div>
 }
 
-view Playback(made: Size) {
+view Demonstration(made: Size) {
   next = practice.coming.first()?.cut
 
   <div class="caption controls">
@@ -154,16 +155,13 @@ view Playback(made: Size) {
       }
     </p>
     <div class="row">
-      <button disabled={made == 0} on.click={practice.demonstrate(made - 1)}>"Back"</button>
-      <button
+      <StepButtons
         id="demonstrate"
-        class="primary"
-        disabled={next is none}
-        on.click={practice.demonstrate(made + 1)}
-      >
-        <Icon name={icons.scissors}/>
-        if next is none { "No cuts left" } else { "Make cut {made + 1}" }
-      </button>
+        made={made}
+        is_done={next is none}
+        on.back={practice.demonstrate(made - 1)}
+        on.cut={practice.demonstrate(made + 1)}
+      />
     </div>
   </div>
 }

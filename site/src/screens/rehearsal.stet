@@ -1,18 +1,16 @@
 // A dry run for new staff, which goes through the guide one cut at a time.
-import icons { Icon }
 import ../drawing/bench { Bench }
 import ../drawing/furniture { BenchDrawing }
 import ../drawing/labels { Labels }
 import ../drawing/scene
 import ../session
 import ../wording
+import ./step_buttons { StepButtons }
 import ./step_parts { Note, StepHeading }
 import ./summary { ParentWarning }
 
 pub view Rehearsal() {
   var made: Size = 0
-  live steps = session.guide.steps
-  live is_done = @made == @steps.size
 
   <div class="workspace">
     <section class="stage" aria-label="Potting bench">
@@ -20,25 +18,25 @@ pub view Rehearsal() {
       <Progress made={@made}/>
     </section>
     <div class="panel rehearsal">
-      <div class="playback">
-        <button disabled={@made == 0} on.click={@made -= 1}>"Back"</button>
-        <button class="primary" disabled={@is_done} on.click={@made += 1}>
-          <Icon name={icons.scissors}/>
-          if @is_done { "No cuts left" } else { "Make cut {@made + 1}" }
-        </button>
-        <button
-          disabled={@steps.is_empty()}
-          on.click={@made = if @is_done { 0 } else { @steps.size }}
-        >
-          if @is_done { "Start over" } else { "Make all" }
-        </button>
-      </div>
+      <Playback made={edit @made}/>
       <ParentWarning guide={session.guide} plant={session.specimen.plant} wanted={session.wanted}/>
       <div class="panel-body">
         <section aria-live="polite"><NextUp made={@made}/></section>
         <Primer/>
       </div>
     </div>
+  </div>
+}
+
+view Playback(edit made: Size) {
+  live total = session.guide.steps.size
+  live is_done = @made == @total
+
+  <div class="playback">
+    <StepButtons made={@made} is_done={@is_done} on.back={@made -= 1} on.cut={@made += 1}/>
+    <button disabled={@total == 0} on.click={@made = if @is_done { 0 } else { @total }}>
+      if @is_done { "Start over" } else { "Make all" }
+    </button>
   </div>
 }
 
