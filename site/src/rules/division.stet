@@ -1,69 +1,14 @@
 // What a plant comes apart into. A cut is known by the node just above it.
+import ./cutting_order { cutting_order, order_ignores_marking }
+import ./order_rules {
+  comes_before, cuts_no_loose_piece, never_comes_back, shoot_of, takes_earliest_letter,
+}
 import ./plant { NodeId, Plant, leaves_among }
-import ./stem_order { never_comes_back, shoot_of, stem_by_stem, takes_earliest_letter }
 
 pub data Piece { cut: NodeId, nodes: List<NodeId> }
 
 // The pieces are in the order in which they're cut off, and `parent` is what stays in the pot.
 pub data Division { pieces: List<Piece>, parent: List<NodeId> }
-
-// The higher of two cuts is made first, and of two at one height, the one whose node grew first.
-pub spec fn comes_before(plant: Plant, cut: NodeId, other: NodeId) -> Bool {
-  if cut >= plant.nodes.size or other >= plant.nodes.size { return false }
-
-  plant.height(cut) > plant.height(other)
-    or (plant.height(cut) == plant.height(other) and cut < other)
-}
-
-// Cuts that miss the plant are left out, and one that's given twice is made once.
-fn tips_first(plant: Plant, cuts: [NodeId]) -> List<NodeId> {
-  claim every id in result { id < plant.nodes.size and cuts.has(id) }
-  claim every id in 0..plant.nodes.size {
-    result.count(it => it == id) == if cuts.has(id) { 1 } else { 0 }
-  }
-
-  claim every later in 0..result.size {
-    every earlier in 0..later { comes_before(plant, result[earlier], result[later]) }
-  }
-
-  claim every later in 0..result.size {
-    every earlier in 0..later { not plant.carries(result[earlier], result[later]) }
-  }
-
-  order = plant.ids().filter(id => cuts.has(id)).sorted_by(id => -plant.height(id))
-  prove every base in order {
-    every id in order {
-      if plant.carries(base, id) { base == id or plant.height(base) < plant.height(id) }
-    }
-  } by {
-    carried_is_higher(plant, base, id)
-  }
-
-  order
-}
-
-// Either order has each cut once, and makes it before any other that would take it off.
-fn cutting_order(plant: Plant, cuts: [NodeId], is_stem_by_stem: Bool) -> List<NodeId> {
-  claim every id in result { id < plant.nodes.size and cuts.has(id) }
-  claim every id in 0..plant.nodes.size {
-    result.count(it => it == id) == if cuts.has(id) { 1 } else { 0 }
-  }
-
-  claim every later in 0..result.size {
-    every earlier in 0..later { not plant.carries(result[earlier], result[later]) }
-  }
-
-  claim every later in 0..result.size {
-    every earlier in 0..later {
-      if not is_stem_by_stem or shoot_of(plant, result[earlier]) == shoot_of(plant, result[later]) {
-        comes_before(plant, result[earlier], result[later])
-      }
-    }
-  }
-
-  order = tips_first(plant, cuts)
-  if is_stem_by_stem { stem_by_stem(plant, order) } else { order }
-}
 
 // The first cut on the way from a node down to the soil.
 pub spec fn cut_below(plant: Plant, cuts: [NodeId], id: NodeId) -> NodeId? {
@@ -127,11 +72,7 @@ pub fn divide(plant: Plant, cuts: [NodeId], is_stem_by_stem: Bool = false) -> Di
   claim result.pieces.map(piece => piece.cut) == cutting_order(plant, cuts, is_stem_by_stem)
 
   // In either order, nobody is asked to cut a stem that has already come off.
-  claim every later in 0..result.pieces.size {
-    every earlier in 0..later {
-      not plant.carries(result.pieces[earlier].cut, result.pieces[later].cut)
-    }
-  }
+  claim cuts_no_loose_piece(plant, result.pieces.map(piece => piece.cut))
 
   // The highest cut is first, and no tie is left open. Stem by stem, that holds along each stem.
   claim every later in 0..result.pieces.size {
@@ -188,6 +129,10 @@ pub fn divide(plant: Plant, cuts: [NodeId], is_stem_by_stem: Bool = false) -> Di
     attached = kept
   }
 
+  prove every id in 0..plant.nodes.size {
+    pieces.count(piece => piece.cut == id) == order.count(it => it == id)
+  }
+
   Division { pieces, parent: attached }
 }
 
@@ -203,15 +148,7 @@ pub proof fn same_cuts_same_order(
   claim divide(plant, cuts, is_stem_by_stem).pieces.map(piece => piece.cut)
     == divide(plant, others, is_stem_by_stem).pieces.map(piece => piece.cut)
 
-  (first, second) = (tips_first(plant, cuts), tips_first(plant, others))
-
-  // Both lists are sorted with no ties, so it's enough that each has all of the other's cuts.
-  prove every cut in first { second.has(cut) } by { prove second.count(it => it == cut) == 1 }
-
-  // The same goes the other way round.
-  prove every cut in second { first.has(cut) }
-
-  same_members_sorted(first, second, (cut, other) => comes_before(plant, cut, other))
+  order_ignores_marking(plant, cuts, others, is_stem_by_stem)
 }
 
 // Whoever follows the guide finds each stem still on the plant: the node below a cut hasn't gone
@@ -230,14 +167,6 @@ pub proof fn stump_is_still_there(
   claim if plant.nodes[pieces[later].cut].below is some(stump) {
     not pieces[earlier].nodes.has(stump)
   }
-}
-
-proof fn carried_is_higher(plant: Plant, base: NodeId, id: NodeId) {
-  require base < plant.nodes.size and id < plant.nodes.size
-  decreases id
-  claim if plant.carries(base, id) { base == id or plant.height(base) < plant.height(id) }
-
-  if plant.nodes[id].below is some(below) { carried_is_higher(plant, base, below) }
 }
 
 // Any other cut between a node and the soil would take off the nearest, and so is made after it.

@@ -1,8 +1,8 @@
 // The cutting guide, which has every figure that the page shows or prints.
 import ./division { cut_below, divide }
+import ./order_rules { never_comes_back, takes_earliest_letter }
 import ./plant { NodeId, Plant, leaves_among }
 import ./requirements { Requirements, Tally, Verdict }
-import ./stem_order { never_comes_back, takes_earliest_letter }
 
 // One cut, and the piece that it takes off. Only a cutting has a pot.
 pub data Step {

@@ -1,59 +1,8 @@
 // The order of the cuts when each stem is finished before the next is started.
-import ./division { comes_before }
+import ./order_rules {
+  never_comes_back, shoot_of, takes_earliest_letter, works_inward, would_strand,
+}
 import ./plant { NodeId, Plant, Shoot }
-
-pub spec fn shoot_of(plant: Plant, id: NodeId) -> Shoot? { plant.nodes.get(id)?.shoot }
-
-// Between two cuts on one stem, there's none on another.
-pub spec fn never_comes_back(plant: Plant, order: [NodeId]) -> Bool {
-  every last in 0..order.size {
-    every between in 0..last {
-      every first in 0..between {
-        shoot_of(plant, order[first]) != shoot_of(plant, order[last])
-          or shoot_of(plant, order[between]) == shoot_of(plant, order[last])
-      }
-    }
-  }
-}
-
-// Whether making a stem's cuts now would put one of the others that are `left` on a loose piece.
-pub spec fn would_strand(plant: Plant, left: [NodeId], shoot: Shoot) -> Bool {
-  any cut in left {
-    any other in left {
-      shoot_of(plant, cut) == shoot
-        and other < plant.nodes.size
-        and shoot_of(plant, other) != shoot
-        and plant.carries(cut, other)
-    }
-  }
-}
-
-// Whenever a stem is begun, each earlier letter that's left has been passed over for that reason.
-pub spec fn takes_earliest_letter(plant: Plant, order: [NodeId]) -> Bool {
-  every at in 0..order.size {
-    if at == 0 or shoot_of(plant, order[at - 1]) != shoot_of(plant, order[at]) {
-      every later in at..order.size {
-        if shoot_of(plant, order[at]) is some(begun)
-            and shoot_of(plant, order[later]) is some(passed)
-            and passed < begun {
-          would_strand(plant, order[at..], passed)
-        }
-      }
-    }
-  }
-}
-
-// No cut is on a piece that has come off, and of two on one stem, the higher is first.
-spec fn works_inward(plant: Plant, order: [NodeId]) -> Bool {
-  every later in 0..order.size {
-    every earlier in 0..later {
-      order[later] < plant.nodes.size
-        and not plant.carries(order[earlier], order[later])
-        and (shoot_of(plant, order[earlier]) != shoot_of(plant, order[later])
-          or comes_before(plant, order[earlier], order[later]))
-    }
-  }
-}
 
 // Regroups cuts that are in order from the tips inward. Those on one stem keep their order.
 pub fn stem_by_stem(plant: Plant, cuts: List<NodeId>) -> List<NodeId> {
