@@ -52,9 +52,7 @@ view Page() {
         // The key starts the rehearsal over when its cuts or their order change, so that none is
         // skipped.
         if navigation.screen == :rehearsal {
-          <Rehearsal
-            key={(session.stock, session.cuts, session.guide.steps.map(step => step.cut))}
-          />
+          <Rehearsal key={(session.stock, session.cuts, session.guide.order())}/>
         }
         if navigation.screen == :practice { <Practice/> }
         // The guide is always drawn, so that the browser's own Print gives it from any screen.

@@ -35,7 +35,7 @@ pub fn whole(specimen: Specimen) -> Scene {
 // Each piece is drawn a little away from the stem that it was cut from.
 pub fn pulled_apart(specimen: Specimen, guide: Guide) -> Scene {
   plant = specimen.plant
-  cuts = guide.steps.map(step => step.cut)
+  cuts = guide.order()
   cuts_below = plant.ids().map(id => cuts.filter(cut => plant.carries(cut, id)))
 
   // The gaps along a stem add up, so many cuts get narrower ones, to stay inside the margin.

@@ -10,6 +10,12 @@ pub data Piece { cut: NodeId, nodes: List<NodeId> }
 // The pieces are in the order in which they're cut off, and `parent` is what stays in the pot.
 pub data Division { pieces: List<Piece>, parent: List<NodeId> }
 
+pub fn Division.order(self) -> List<NodeId> {
+  claim result.size == @pieces.size and every at in 0..@pieces.size { result[at] == @pieces[at].cut }
+
+  @pieces.map(piece => piece.cut)
+}
+
 // The first cut on the way from a node down to the soil.
 pub spec fn cut_below(plant: Plant, cuts: [NodeId], id: NodeId) -> NodeId? {
   require id < plant.nodes.size
@@ -69,10 +75,10 @@ pub fn divide(plant: Plant, cuts: [NodeId], is_stem_by_stem: Bool = false) -> Di
 
   claim is_ascending(result.parent) and every piece in result.pieces { is_ascending(piece.nodes) }
 
-  claim result.pieces.map(piece => piece.cut) == cutting_order(plant, cuts, is_stem_by_stem)
+  claim result.order() == cutting_order(plant, cuts, is_stem_by_stem)
 
   // In either order, nobody is asked to cut a stem that has already come off.
-  claim cuts_no_loose_piece(plant, result.pieces.map(piece => piece.cut))
+  claim cuts_no_loose_piece(plant, result.order())
 
   // The highest cut is first, and no tie is left open. Stem by stem, that holds along each stem.
   claim every later in 0..result.pieces.size {
@@ -85,8 +91,7 @@ pub fn divide(plant: Plant, cuts: [NodeId], is_stem_by_stem: Bool = false) -> Di
   }
 
   claim if is_stem_by_stem {
-    order = result.pieces.map(piece => piece.cut)
-    never_comes_back(plant, order) and takes_earliest_letter(plant, order)
+    never_comes_back(plant, result.order()) and takes_earliest_letter(plant, result.order())
   }
 
   var pieces = List<Piece>(), attached = plant.ids()
@@ -145,8 +150,8 @@ pub proof fn same_cuts_same_order(
   is_stem_by_stem: Bool,
 ) {
   require every id in 0..plant.nodes.size { cuts.has(id) == others.has(id) }
-  claim divide(plant, cuts, is_stem_by_stem).pieces.map(piece => piece.cut)
-    == divide(plant, others, is_stem_by_stem).pieces.map(piece => piece.cut)
+  claim divide(plant, cuts, is_stem_by_stem).order()
+    == divide(plant, others, is_stem_by_stem).order()
 
   order_ignores_marking(plant, cuts, others, is_stem_by_stem)
 }

@@ -126,6 +126,13 @@ pub fn Guide.new(plant: Plant, cuts: [NodeId], wanted: Requirements) -> Guide {
   }
 }
 
+// The cuts, in the order in which they're made.
+pub fn Guide.order(self) -> List<NodeId> {
+  claim result.size == @steps.size and every at in 0..@steps.size { result[at] == @steps[at].cut }
+
+  @steps.map(step => step.cut)
+}
+
 pub fn Guide.step_at(self, cut: NodeId) -> Step? { @steps.first_where(step => step.cut == cut) }
 
 pub fn Guide.waste(self) -> Int { @steps.size - @cuttings }
@@ -134,10 +141,10 @@ pub fn Guide.waste(self) -> Int { @steps.size - @cuttings }
 pub proof fn finishes_each_stem(plant: Plant, cuts: [NodeId], wanted: Requirements) {
   require wanted.is_stem_by_stem
 
-  spec order = Guide(plant, cuts, wanted).steps.map(step => step.cut)
+  spec order = Guide(plant, cuts, wanted).order()
   claim never_comes_back(plant, order) and takes_earliest_letter(plant, order)
 
-  prove order == divide(plant, cuts, true).pieces.map(piece => piece.cut)
+  prove order == divide(plant, cuts, true).order()
 }
 
 spec fn is_all_cut_at_soil(plant: Plant, cuts: [NodeId]) -> Bool {

@@ -79,7 +79,7 @@ pub proof fn guide_has_the_parts(plant: Plant, cuts: [NodeId], wanted: Requireme
 
 // Wherever a guide has got to, the rest of its cuts are on the parent.
 pub proof fn guide_goes_on(plant: Plant, cuts: [NodeId], wanted: Requirements, made: Size) {
-  spec order = Guide(plant, cuts, wanted).steps.map(step => step.cut)
+  spec order = Guide(plant, cuts, wanted).order()
 
   require made <= order.size
 

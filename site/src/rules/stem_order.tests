@@ -9,9 +9,7 @@ import ./target { target_for }
 
 const ticked = Requirements { is_stem_by_stem: true }
 
-fn order_of(plant: Plant, cuts: [NodeId]) -> List<NodeId> {
-  Guide(plant, cuts, ticked).steps.map(step => step.cut)
-}
+fn order_of(plant: Plant, cuts: [NodeId]) -> List<NodeId> { Guide(plant, cuts, ticked).order() }
 
 test "each stem is cut from its highest place to its lowest, and the earliest letter is first" {
   expect order_of(forked_plant(), [8, 5, 2, 7, 4]) == [4, 2, 7, 5, 8]

@@ -21,12 +21,10 @@ pub fn target_for(plant: Plant, wanted: Requirements, in_guide: Size) -> Size {
 pub fn demonstration(plant: Plant, wanted: Requirements, target: Size, made: Size) -> Attempt {
   require made <= target <= with_suggestions(plant, [], wanted).size
   claim result.plant == plant and result.wanted == wanted and result.target == target
-  claim result.cuts() == guide_order(plant, chosen_cuts(plant, wanted, target), wanted)[..made]
+  claim result.cuts() == Guide(plant, chosen_cuts(plant, wanted, target), wanted).order()[..made]
 
   // Staff are never shown one order and handed another.
-  claim if made == target {
-    result.cuts() == Guide(plant, result.cuts(), wanted).steps.map(step => step.cut)
-  }
+  claim if made == target { result.cuts() == Guide(plant, result.cuts(), wanted).order() }
 
   // Each cut gives a cutting, and none is a mistake, so the last one meets the target.
   claim result.cuttings() == made
@@ -37,7 +35,7 @@ pub fn demonstration(plant: Plant, wanted: Requirements, target: Size, made: Siz
 
   // They're put in order again, since a stem needn't wait for a cut that was left out.
   chosen = chosen_cuts(plant, wanted, target)
-  order = guide_order(plant, chosen, wanted)
+  order = Guide(plant, chosen, wanted).order()
   proof order_is_settled(plant, chosen, wanted)
 
   var shown = Attempt(plant, wanted, target)
@@ -66,11 +64,7 @@ fn chosen_cuts(plant: Plant, wanted: Requirements, target: Size) -> List<NodeId>
   suggested = with_suggestions(plant, [], wanted)
   proof suggestions_are_good(plant, wanted)
   proof first_cuts_are_good(plant, suggested, wanted, target)
-  guide_order(plant, suggested, wanted)[..target]
-}
-
-fn guide_order(plant: Plant, cuts: [NodeId], wanted: Requirements) -> List<NodeId> {
-  Guide(plant, cuts, wanted).steps.map(step => step.cut)
+  Guide(plant, suggested, wanted).order()[..target]
 }
 
 // Each gives a cutting of its own, none is at the soil, and they leave the parent enough.
@@ -95,7 +89,7 @@ proof fn suggestions_are_good(plant: Plant, wanted: Requirements) {
 proof fn first_cuts_are_good(plant: Plant, cuts: [NodeId], wanted: Requirements, made: Size) {
   require are_good(plant, cuts, wanted) and made <= cuts.size
 
-  spec first = guide_order(plant, cuts, wanted)[..made]
+  spec first = Guide(plant, cuts, wanted).order()[..made]
   claim are_good(plant, first, wanted)
 
   guide_has_the_parts(plant, cuts, wanted)
@@ -106,18 +100,18 @@ proof fn first_cuts_are_good(plant: Plant, cuts: [NodeId], wanted: Requirements,
   // No cut is there twice, so the shorter guide has a step for each.
   guide_has_the_parts(plant, first, wanted)
   pigeonhole(Guide(plant, first, wanted).steps, step => step.cut, first)
-  prove every cut in first { guide_order(plant, first, wanted).has(cut) }
+  prove every cut in first { Guide(plant, first, wanted).order().has(cut) }
   pigeonhole(
     Guide(plant, cuts, wanted).steps[..made],
     step => step.cut,
-    guide_order(plant, first, wanted),
+    Guide(plant, first, wanted).order(),
   )
 }
 
 proof fn next_cut_is_good(plant: Plant, cuts: [NodeId], wanted: Requirements, at: Size) {
   require are_good(plant, cuts, wanted) and at < cuts.size
 
-  spec order = guide_order(plant, cuts, wanted)
+  spec order = Guide(plant, cuts, wanted).order()
   spec after = Guide(plant, order[..at + 1], wanted)
   claim Guide(plant, order[..at], wanted).parent_nodes.has(order[at])
   claim order[at] < plant.nodes.size and plant.nodes[order[at]].below is not none
@@ -129,12 +123,11 @@ proof fn next_cut_is_good(plant: Plant, cuts: [NodeId], wanted: Requirements, at
 
 // Cuts that are in the guide's order stay in it.
 proof fn order_is_settled(plant: Plant, cuts: [NodeId], wanted: Requirements) {
-  spec order = guide_order(plant, cuts, wanted)
-  claim guide_order(plant, order, wanted) == order
+  spec order = Guide(plant, cuts, wanted).order()
+  claim Guide(plant, order, wanted).order() == order
 
   guide_has_the_parts(plant, cuts, wanted)
   same_cuts_same_order(plant, cuts, order, wanted.is_stem_by_stem)
-  prove order == divide(plant, cuts, wanted.is_stem_by_stem).pieces.map(piece => piece.cut)
-  prove guide_order(plant, order, wanted)
-    == divide(plant, order, wanted.is_stem_by_stem).pieces.map(piece => piece.cut)
+  prove order == divide(plant, cuts, wanted.is_stem_by_stem).order()
+  prove Guide(plant, order, wanted).order() == divide(plant, order, wanted.is_stem_by_stem).order()
 }
