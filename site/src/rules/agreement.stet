@@ -2,11 +2,21 @@
 // orders.
 import ./attempt { Attempt }
 import ./guide { Guide, Step }
-import ./later_cuts {
-  guide_has_the_parts, is_true_of, part_is_unique, piece_stays, same_cuts_same_parent,
-}
+import ./guide_facts { guide_has_the_parts, is_true_of, part_is_unique, same_cuts_same_parent }
+import ./later_cuts { piece_stays }
 import ./plant { NodeId, Plant }
 import ./requirements { Requirements }
+
+// Whether two steps are the same, apart from their numbers and pots.
+spec fn is_same_piece(step: Step, other: Step) -> Bool {
+  other == Step { ..step, number: other.number, pot: other.pot }
+}
+
+spec fn are_same_pieces(steps: [Step], others: [Step]) -> Bool {
+  steps.size == others.size and every step in steps {
+    any other in others { is_same_piece(step, other) }
+  }
+}
 
 // The first screen gives the same pieces, verdicts and totals, in whatever order it has the cuts.
 pub proof fn agrees_with_first_screen(attempt: Attempt, marked: [NodeId]) {
@@ -14,11 +24,7 @@ pub proof fn agrees_with_first_screen(attempt: Attempt, marked: [NodeId]) {
 
   spec own = attempt.guide()
   spec first = Guide(attempt.plant, marked, attempt.wanted)
-  claim own.steps.size == first.steps.size
-  claim every step in own.steps {
-    any same in first.steps { same == Step { ..step, number: same.number, pot: same.pot } }
-  }
-
+  claim are_same_pieces(own.steps, first.steps)
   claim first == Guide { ..own, steps: first.steps }
   claim attempt.cuttings() == first.cuttings
 
@@ -38,10 +44,7 @@ pub proof fn agrees_in_either_order(plant: Plant, cuts: [NodeId], wanted: Requir
   spec flipped = Requirements { ..wanted, is_stem_by_stem: not wanted.is_stem_by_stem }
   spec before = Guide(plant, cuts, wanted)
   spec after = Guide(plant, cuts, flipped)
-  claim before.steps.size == after.steps.size
-  claim every step in before.steps {
-    any same in after.steps { same == Step { ..step, number: same.number, pot: same.pot } }
-  }
+  claim are_same_pieces(before.steps, after.steps)
 
   // These are the parent, the totals and the warnings.
   claim after == Guide { ..before, steps: after.steps }
@@ -66,16 +69,13 @@ proof fn true_steps_are_the_guides(
   }
 
   spec guide = Guide(plant, cuts, wanted)
-  claim steps.size == guide.steps.size
   claim steps.count(step => step.verdict == :cutting) == guide.cuttings
-  claim every step in steps {
-    any same in guide.steps { same == Step { ..step, number: same.number, pot: same.pot } }
-  }
+  claim are_same_pieces(steps, guide.steps)
 
   guide_has_the_parts(plant, cuts, wanted)
   prove every step in steps {
     every same in guide.steps {
-      if same.cut == step.cut { same == Step { ..step, number: same.number, pot: same.pot } }
+      if same.cut == step.cut { is_same_piece(step, same) }
     }
   } by {
     if same.cut == step.cut {

@@ -1,9 +1,8 @@
 // A trainee's own cuts, in the order in which they're made. None can be taken back.
 import ./division { cut_below }
 import ./guide { Guide, Step }
-import ./later_cuts {
-  cut_takes_what_it_carries, guide_has_the_parts, is_part, is_true_of, piece_stays,
-}
+import ./guide_facts { guide_has_the_parts, is_part, is_true_of }
+import ./later_cuts { cut_takes_what_it_carries, piece_stays }
 import ./plant { NodeId, Plant }
 import ./requirements { Requirements }
 

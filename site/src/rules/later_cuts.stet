@@ -1,79 +1,14 @@
 // Lemmas for cuts that are made one at a time. A cut on the parent changes no earlier piece.
-import ./division { cut_below, divide, is_ascending }
-import ./guide { Guide, Step }
+import ./division { cut_below }
+import ./guide { Guide }
+import ./guide_facts { guide_has_the_parts, is_part, part_is_unique }
 import ./plant { NodeId, Plant, leaves_among }
 import ./requirements { Requirements }
-
-// Whether these are just the nodes that go with a cut, or with none the parent's.
-pub spec fn is_part(plant: Plant, cuts: [NodeId], cut: NodeId?, nodes: [NodeId]) -> Bool {
-  is_ascending(nodes)
-    and every id in nodes { id < plant.nodes.size and cut_below(plant, cuts, id) == cut }
-    and every id in 0..plant.nodes.size {
-      if cut_below(plant, cuts, id) == cut { nodes.has(id) }
-    }
-}
-
-// Whether a step has the piece that these cuts give, rightly counted and judged.
-pub spec fn is_true_of(plant: Plant, cuts: [NodeId], wanted: Requirements, step: Step) -> Bool {
-  step.cut < plant.nodes.size
-    and is_part(plant, cuts, step.cut, step.nodes)
-    and step.tally.nodes == step.nodes.size
-    and step.tally.leaves == leaves_among(plant, step.nodes)
-    and step.verdict == wanted.judge(step.tally)
-}
 
 // Whether `all` has the `first` cuts, and its others are on the parent that those leave.
 pub spec fn goes_on_from(plant: Plant, first: [NodeId], all: [NodeId]) -> Bool {
   every id in 0..plant.nodes.size {
     if first.has(id) { all.has(id) } else { not all.has(id) or cut_below(plant, first, id) is none }
-  }
-}
-
-pub proof fn part_is_unique(
-  plant: Plant,
-  cuts: [NodeId],
-  cut: NodeId?,
-  one: [NodeId],
-  other: [NodeId],
-) {
-  require is_part(plant, cuts, cut, one) and is_part(plant, cuts, cut, other)
-  claim one == other
-}
-
-proof fn piece_is_a_part(plant: Plant, cuts: [NodeId], is_stem_by_stem: Bool, at: Size) {
-  spec pieces = divide(plant, cuts, is_stem_by_stem).pieces
-
-  require at < pieces.size
-
-  claim is_part(plant, cuts, pieces[at].cut, pieces[at].nodes)
-
-  // Every node is somewhere, and no other piece has this cut.
-  prove pieces.all_distinct(piece => piece.cut)
-  prove every id in 0..plant.nodes.size {
-    cut_below(plant, cuts, id) is none or any piece in pieces { piece.nodes.has(id) }
-  }
-}
-
-pub proof fn guide_has_the_parts(plant: Plant, cuts: [NodeId], wanted: Requirements) {
-  spec guide = Guide(plant, cuts, wanted)
-  claim is_part(plant, cuts, none, guide.parent_nodes)
-  claim guide.steps.all_distinct(step => step.cut)
-  claim every step in guide.steps {
-    step.cut < plant.nodes.size
-      and cuts.has(step.cut)
-      and is_part(plant, cuts, step.cut, step.nodes)
-  }
-
-  claim every cut in 0..plant.nodes.size {
-    if cuts.has(cut) {
-      any step in guide.steps { step.cut == cut }
-    }
-  }
-
-  prove every at in 0..guide.steps.size {
-    is_part(plant, cuts, guide.steps[at].cut, guide.steps[at].nodes)
-  } by {
-    piece_is_a_part(plant, cuts, wanted.is_stem_by_stem, at)
   }
 }
 
@@ -142,24 +77,6 @@ pub proof fn verdicts_stay(plant: Plant, first: [NodeId], all: [NodeId], wanted:
     piece_stays(plant, first, all, step.cut, step.nodes)
     if same.cut == step.cut { part_is_unique(plant, all, step.cut, step.nodes, same.nodes) }
   }
-}
-
-pub proof fn same_cuts_same_parent(
-  plant: Plant,
-  cuts: [NodeId],
-  others: [NodeId],
-  wanted: Requirements,
-) {
-  require every id in 0..plant.nodes.size { cuts.has(id) == others.has(id) }
-  claim Guide(plant, cuts, wanted).parent_nodes == Guide(plant, others, wanted).parent_nodes
-
-  part_is_unique(
-    plant,
-    cuts,
-    none,
-    Guide(plant, cuts, wanted).parent_nodes,
-    Guide(plant, others, wanted).parent_nodes,
-  )
 }
 
 pub proof fn parent_only_loses(plant: Plant, first: [NodeId], all: [NodeId], wanted: Requirements) {

@@ -1,8 +1,8 @@
 // How many cuttings a trainee is asked for, and a way to take them.
 import ./attempt { Attempt }
-import ./division { divide, same_cuts_same_order }
 import ./guide { Guide }
-import ./later_cuts { guide_goes_on, guide_has_the_parts, parent_only_loses, verdicts_stay }
+import ./guide_facts { guide_has_the_parts, order_is_settled }
+import ./later_cuts { guide_goes_on, parent_only_loses, verdicts_stay }
 import ./plant { NodeId, Plant }
 import ./requirements { Requirements }
 import ./suggestion { with_suggestions }
@@ -119,15 +119,4 @@ proof fn next_cut_is_good(plant: Plant, cuts: [NodeId], wanted: Requirements, at
 
   guide_goes_on(plant, cuts, wanted, at)
   first_cuts_are_good(plant, cuts, wanted, at + 1)
-}
-
-// Cuts that are in the guide's order stay in it.
-proof fn order_is_settled(plant: Plant, cuts: [NodeId], wanted: Requirements) {
-  spec order = Guide(plant, cuts, wanted).order()
-  claim Guide(plant, order, wanted).order() == order
-
-  guide_has_the_parts(plant, cuts, wanted)
-  same_cuts_same_order(plant, cuts, order, wanted.is_stem_by_stem)
-  prove order == divide(plant, cuts, wanted.is_stem_by_stem).order()
-  prove Guide(plant, order, wanted).order() == divide(plant, order, wanted.is_stem_by_stem).order()
 }
