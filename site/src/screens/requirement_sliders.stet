@@ -14,6 +14,7 @@ pub view RequirementSliders() {
       least={1}
       most={8}
       on.slide={session.set_wanted(Requirements { ..@wanted, min_nodes: value })}
+      on.finish={session.end_gesture()}
     />
     <Slider
       label="Leaves a cutting needs"
@@ -21,6 +22,7 @@ pub view RequirementSliders() {
       least={0}
       most={8}
       on.slide={session.set_wanted(Requirements { ..@wanted, min_leaves: value })}
+      on.finish={session.end_gesture()}
     />
     <Slider
       label="Leaves the parent needs"
@@ -28,6 +30,7 @@ pub view RequirementSliders() {
       least={0}
       most={60}
       on.slide={session.set_wanted(Requirements { ..@wanted, parent_leaves: value })}
+      on.finish={session.end_gesture()}
     />
     <Slider
       label="Cuttings to a pot"
@@ -35,6 +38,7 @@ pub view RequirementSliders() {
       least={1}
       most={6}
       on.slide={session.set_wanted(Requirements { ..@wanted, per_pot: value })}
+      on.finish={session.end_gesture()}
     />
     <label class="stem-by-stem">
       <input
