@@ -44,7 +44,8 @@ pub fn set_note(node: NodeId, note: Str) {
   change(it => it.set_note(node, note), part_of: :typing(node))
 }
 
-pub fn set_wanted(chosen: Requirements) { change(it => it.wanted = chosen, part_of: :sliding) }
+// All the values of one drag are one step to undo, which lasts until `end_gesture`.
+pub fn set_by_slider(chosen: Requirements) { change(it => it.wanted = chosen, part_of: :sliding) }
 
 pub fn set_stem_by_stem(is_ticked: Bool) { change(it => it.wanted.is_stem_by_stem = is_ticked) }
 

@@ -2,10 +2,21 @@
 import json { Json }
 
 // New growth only comes from a node, so she can't ask for fewer than one.
-pub type CuttingNodes = Int where 1 <= it <= 8
-pub type CuttingLeaves = Int where 0 <= it <= 8
-pub type ParentLeaves = Int where 0 <= it <= 60
-pub type PerPot = Int where 1 <= it <= 6
+pub const least_nodes = 1
+pub const most_nodes = 8
+pub type CuttingNodes = Int where least_nodes <= it <= most_nodes
+
+pub const least_leaves = 0
+pub const most_leaves = 8
+pub type CuttingLeaves = Int where least_leaves <= it <= most_leaves
+
+pub const least_parent_leaves = 0
+pub const most_parent_leaves = 60
+pub type ParentLeaves = Int where least_parent_leaves <= it <= most_parent_leaves
+
+pub const least_per_pot = 1
+pub const most_per_pot = 6
+pub type PerPot = Int where least_per_pot <= it <= most_per_pot
 
 pub data Requirements {
   min_nodes: CuttingNodes = 2,

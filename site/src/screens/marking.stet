@@ -3,7 +3,7 @@ import ../rules/plant { NodeId }
 import ../session
 import ./cut_list { CutList }
 import ./cutting_board { CuttingBoard }
-import ./requirement_sliders { RequirementSliders }
+import ./requirements_form { RequirementsForm }
 import ./summary { ParentWarning, Summary }
 import ./toolbar { Toolbar }
 
@@ -24,7 +24,7 @@ pub view Marking() {
     <div class="panel">
       <Summary guide={session.guide} plant={session.specimen.plant}/>
       <div class="panel-body">
-        <RequirementSliders/>
+        <RequirementsForm/>
         <ParentWarning
           guide={session.guide}
           plant={session.specimen.plant}

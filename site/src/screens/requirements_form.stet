@@ -3,7 +3,7 @@ import ../rules/requirements { Requirements }
 import ../session
 import ./slider { Slider }
 
-pub view RequirementSliders() {
+pub view RequirementsForm() {
   live wanted = session.wanted
 
   <section class="requirements" aria-labelledby="requirements">
@@ -11,33 +11,33 @@ pub view RequirementSliders() {
     <Slider
       label="Nodes a cutting needs"
       count={@wanted.min_nodes}
-      least={1}
-      most={8}
-      on.slide={session.set_wanted(Requirements { ..@wanted, min_nodes: value })}
+      least={requirements.least_nodes}
+      most={requirements.most_nodes}
+      on.slide={session.set_by_slider(Requirements { ..@wanted, min_nodes: value })}
       on.finish={session.end_gesture()}
     />
     <Slider
       label="Leaves a cutting needs"
       count={@wanted.min_leaves}
-      least={0}
-      most={8}
-      on.slide={session.set_wanted(Requirements { ..@wanted, min_leaves: value })}
+      least={requirements.least_leaves}
+      most={requirements.most_leaves}
+      on.slide={session.set_by_slider(Requirements { ..@wanted, min_leaves: value })}
       on.finish={session.end_gesture()}
     />
     <Slider
       label="Leaves the parent needs"
       count={@wanted.parent_leaves}
-      least={0}
-      most={60}
-      on.slide={session.set_wanted(Requirements { ..@wanted, parent_leaves: value })}
+      least={requirements.least_parent_leaves}
+      most={requirements.most_parent_leaves}
+      on.slide={session.set_by_slider(Requirements { ..@wanted, parent_leaves: value })}
       on.finish={session.end_gesture()}
     />
     <Slider
       label="Cuttings to a pot"
       count={@wanted.per_pot}
-      least={1}
-      most={6}
-      on.slide={session.set_wanted(Requirements { ..@wanted, per_pot: value })}
+      least={requirements.least_per_pot}
+      most={requirements.most_per_pot}
+      on.slide={session.set_by_slider(Requirements { ..@wanted, per_pot: value })}
       on.finish={session.end_gesture()}
     />
     <label class="stem-by-stem">
