@@ -1,8 +1,10 @@
+import ../growing/geometry { Point }
 import ../growing/growth { grow }
 import ../growing/species { Stock }
 import ../rules/requirements { Requirements }
 import ../test_helpers/pictures { is_all_in_view }
 import ../test_helpers/samples { AnyNode }
+import ./vessels { Vessel, compost }
 
 test "a piece goes to its own pot or to the compost, and stays in view" (
   stock: Stock,
@@ -87,13 +89,4 @@ test "spare pots are set out only if the guide has too few" {
   specimen = grow(Stock { species: :pothos, age: :mature, seed: 12 })
   guide = Guide(specimen.plant, [26, 23, 20, 17], Requirements {})
   expect [0, 2, 5].map(least_pots => Bench(specimen, guide, 0, least_pots).pots) == [2, 2, 5]
-}
-
-test "pots never overlap or leave the picture, even one for every node" {
-  pots = each(1..=50)
-  poses = List.filled_by(pots, at => pot_on_shelf(at + 1, pots).pose)
-  for at, pose in poses {
-    expect 50.0 < pose.at.x < width - 50.0 and 0.0 < pose.at.y < shelves_height
-    expect poses[..at].all(other => other.at.distance_to(pose.at) > 96.0 * pose.scale)
-  }
 }

@@ -1,9 +1,10 @@
 // Draws the potting bench: the plant, the shelves, the pots and the compost tub.
 import ../rules/plant { NodeId }
-import ./bench { Bench, compost, pot_on_shelf, vessel_depth }
+import ./bench { Bench }
 import ./parts { Posed }
 import ./plant_drawing { PlantDrawing, Table }
 import ./pose { Pose }
+import ./vessels { compost, pot_on_shelf, vessel_depth }
 
 // The nodes in `lit` are picked out.
 pub view BenchDrawing(bench: Bench, lit: [NodeId]) {
