@@ -12,8 +12,8 @@ const parent_room = Area { left: 30.0, top: shelves_height + 40.0, right: 830.0,
 
 // The bench once the first `made` of these steps have been made, with `pots` on its shelves.
 pub type Bench {
-  pub readonly specimen: Specimen,
-  steps: List<Step>,
+  pub readonly specimen: read Specimen,
+  steps: [Step],
   made: Size,
   pub readonly pots: Int,
   pub readonly layout: Scene,

@@ -41,8 +41,7 @@ pub type Potting {
   specimen: read Specimen,
   step: read Step,
   pot: Vessel,
-  sharing: Int,         // How many cuttings the pot will have.
-  lean: F64,            // This one's place among them.
+  seat: Seat,
   lowest: read Joint,   // The joint whose node is buried.
   stumps: List<Point>,  // Where other pieces were cut off that node.
 }
@@ -53,15 +52,8 @@ pub fn Potting.new(specimen: Specimen, step: Step, steps: [Step], pot: Vessel) -
     .filter(other => specimen.plant.nodes[other.cut].below == step.cut)
     .map(other => specimen.joints[other.cut].stem.middle())
 
-  Potting {
-    specimen,
-    step,
-    pot,
-    sharing: sharing(step, steps),
-    lean: lean_of(step, steps),
-    lowest: specimen.joints[step.cut],
-    stumps,
-  }
+  lowest = specimen.joints[step.cut]
+  Potting { specimen, step, pot, seat: seat_of(step, steps), lowest, stumps }
 }
 
 fn Potting.node(self) -> Point { @lowest.stem.end }
@@ -71,7 +63,7 @@ fn Potting.cut_end(self) -> Point { @lowest.stem.middle() }
 fn Potting.upper_nodes(self) -> List<NodeId> { @step.nodes.filter(id => id != @step.cut) }
 
 // Where the node goes in a full-size pot, measured from the middle of its rim.
-fn Potting.spot(self) -> Point { Point(@lean * spread, planting_depth) }
+fn Potting.spot(self) -> Point { Point(@seat.lean * spread, planting_depth) }
 
 // How deep it goes in this pot, which may be smaller.
 fn Potting.depth(self) -> F64 { planting_depth * @pot.pose.scale }
@@ -97,7 +89,7 @@ pub fn Potting.pot_up(self, edit layout: Scene) {
 fn Potting.turn(self) -> F64 {
   tips = @upper_nodes().map(id => @specimen.joints[id].stem.end) + @stumps
   bulk = tips.map(tip => tip.minus(@node())) + [@node().minus(@cut_end())]
-  @lean * cutting_tilt - heading_of_bulk(bulk)
+  @seat.lean * cutting_tilt - heading_of_bulk(bulk)
 }
 
 // How far the other nodes reach below the lowest, with their clearance. It's negative if they're
@@ -127,7 +119,7 @@ fn Potting.scale_inside_pot(self, upright: Pose) -> F64 {
 
 // The largest scale at which its buried node is clear of the others in a full-size pot.
 fn Potting.scale_between_neighbors(self) -> F64 {
-  spread / F64(@sharing) / @lowest.node_radius()
+  spread / F64(@seat.sharing) / @lowest.node_radius()
 }
 
 // Stands the buried node's leaves up out of the mix, so that they don't hide its roots, and
@@ -136,7 +128,7 @@ pub fn Potting.reach_out_of_mix(self, edit potted: Specimen, layout: Scene) {
   pose = layout.poses[@step.cut]
   for edit leaf in potted.joints[@step.cut].leaves {
     side = (leaf.heading - @lowest.stem.end_heading()).sign()
-    slant = leaf_splay * side + leaf_tilt * @lean
+    slant = leaf_splay * side + leaf_tilt * @seat.lean
     leaf.heading = slant - pose.turn
     leaf.stalk = (@depth() / pose.scale + blade_clearance) / slant.to_radians().cos()
   }
@@ -150,7 +142,7 @@ pub fn Potting.reach_out_of_mix(self, edit potted: Specimen, layout: Scene) {
 
 // Stands a piece of waste on its cut end, and shrinks it if it's too large for the tub's headroom.
 pub fn composted(specimen: Specimen, step: Step, steps: [Step], max_scale: F64) -> Pose {
-  (cut_end, lean) = (specimen.joints[step.cut].stem.middle(), lean_of(step, steps))
+  (cut_end, lean) = (specimen.joints[step.cut].stem.middle(), seat_of(step, steps).lean)
   points = outline(specimen, step.nodes).map(point => point.minus(cut_end))
   turn = lean * waste_tilt - heading_of_bulk(points)
   reach = Area.around(points.map(point => point.turned(turn)))
@@ -158,12 +150,14 @@ pub fn composted(specimen: Specimen, step: Step, steps: [Step], max_scale: F64) 
   Pose.putting(cut_end, compost.pose.place(Point(lean * waste_spread, waste_depth)), turn, scale)
 }
 
-fn sharing(step: Step, steps: [Step]) -> Int { steps.count(other => other.pot == step.pot) }
+// The pieces that share a vessel fan out. A piece's `lean` is between -1 on the left and 1 on the
+// right, and `sharing` is how many there are.
+data Seat { sharing: Int, lean: F64 }
 
-// The pieces that share a vessel fan out, between -1 on the left and 1 on the right.
-fn lean_of(step: Step, steps: [Step]) -> F64 {
+fn seat_of(step: Step, steps: [Step]) -> Seat {
+  sharing = steps.count(other => other.pot == step.pot)
   earlier = steps.count(other => other.pot == step.pot and other.number < step.number)
-  F64(2 * earlier + 1) / F64(sharing(step, steps)) - 1.0
+  Seat { sharing, lean: F64(2 * earlier + 1) / F64(sharing) - 1.0 }
 }
 
 fn heading_of_bulk(points: [Point]) -> F64 {
