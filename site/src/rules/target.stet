@@ -42,6 +42,7 @@ pub fn demonstration(plant: Plant, wanted: Requirements, target: Size, made: Siz
   for at, cut in order[..made] {
     invariant not shown.is_finished and shown.cuts() == order[..at] and shown.cuttings() == at
     invariant every outcome in shown.outcomes { outcome.mistakes.is_empty() }
+    invariant shown.outcomes.all_distinct(outcome => outcome.step.cut)
 
     proof next_cut_is_good(plant, chosen, wanted, at)
 
