@@ -11,7 +11,8 @@ pub data Piece { cut: NodeId, nodes: List<NodeId> }
 pub data Division { pieces: List<Piece>, parent: List<NodeId> }
 
 pub fn Division.order(self) -> List<NodeId> {
-  claim result.size == @pieces.size and every at in 0..@pieces.size { result[at] == @pieces[at].cut }
+  claim result.size == @pieces.size
+    and every at in 0..@pieces.size { result[at] == @pieces[at].cut }
 
   @pieces.map(piece => piece.cut)
 }

@@ -3,10 +3,9 @@ import ./plant { NodeId, Plant, Shoot }
 
 // Cuts that miss the plant are left out, and one that's given twice is made once.
 pub spec fn has_each_cut_once(plant: Plant, order: [NodeId], cuts: [NodeId]) -> Bool {
-  every id in order { id < plant.nodes.size and cuts.has(id) }
-    and every id in 0..plant.nodes.size {
-      order.count(it => it == id) == if cuts.has(id) { 1 } else { 0 }
-    }
+  every id in order { id < plant.nodes.size and cuts.has(id) } and every id in 0..plant.nodes.size {
+    order.count(it => it == id) == if cuts.has(id) { 1 } else { 0 }
+  }
 }
 
 // No cut is on a piece that has already come off.
